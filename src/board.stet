@@ -1,0 +1,111 @@
+// The chains between the players. Dolls are numbered from 1 at the start, and keep their numbers.
+import ./treaty { Length, Treaty, max_chain_size }
+
+pub const max_chains = 9  // This is at the start. Tears make more.
+pub const max_dolls = max_chains * max_chain_size
+
+pub type Doll = Int where 1 <= it <= max_dolls
+
+// The dolls from `first` to `last`, holding hands.
+pub data Chain { first: Doll, last: Doll } where first <= last < first + max_chain_size
+
+// The removal of the dolls from `first` to `last`.
+pub data Tear { first: Doll, last: Doll } where first <= last
+
+// The sizes of the chains that a game starts with.
+pub type Deal = List<Length> where 1 <= it.size <= max_chains
+
+pub fn Chain.size(self) -> Length { @last - @first + 1 }
+
+pub fn Chain.has(self, doll: Int) -> Bool { @first <= doll <= @last }
+
+pub fn Chain.covers(self, tear: Tear) -> Bool { @first <= tear.first and tear.last <= @last }
+
+pub fn Chain.permits(self, treaty: Treaty, tear: Tear) -> Bool {
+  @covers(tear)
+    and treaty.permits(tear.first - @first, tear.last - tear.first + 1, @last - tear.last)
+}
+
+fn Chain.legal_tears(self, treaty: Treaty) -> List<Tear> {
+  claim every tear: Tear { result.has(tear) == @permits(treaty, tear) }
+
+  var tears = List<Tear>()
+  for first in @first..@last + 1 {
+    invariant every tear: Tear {
+      tears.has(tear) == (@permits(treaty, tear) and tear.first < first)
+    }
+
+    for last in first..@last + 1 {
+      invariant every tear: Tear {
+        tears.has(tear) == (@permits(treaty, tear) and (tear.first, tear.last) < (first, last))
+      }
+
+      if @permits(treaty, Tear { first, last }) { tears.push(Tear { first, last }) }
+    }
+  }
+
+  tears
+}
+
+// What a tear leaves of this chain.
+pub fn Chain.pieces(self, tear: Tear) -> List<Chain> {
+  require @covers(tear)
+
+  var pieces = List<Chain>()
+  if @first < tear.first { pieces.push(Chain { first: @first, last: tear.first - 1 }) }
+  if tear.last < @last { pieces.push(Chain { first: tear.last + 1, last: @last }) }
+  pieces
+}
+
+pub type Board { pub readonly chains: List<Chain> }
+  // No doll is in two chains.
+  claim every j in 0..@chains.size {
+    every i in 0..j { @chains[i].last < @chains[j].first }
+  }
+
+pub fn Board.new(deal: Deal) -> Board {
+  var chains = List<Chain>(), dealt = 0
+  for size in deal {
+    chains.push(Chain { first: dealt + 1, last: dealt + size })
+    dealt += size
+  }
+
+  Board { chains }
+}
+
+pub fn Board.has(self, doll: Int) -> Bool { @chains.any(chain => chain.has(doll)) }
+
+// Whether the dolls of this tear are all in one chain.
+pub fn Board.covers(self, tear: Tear) -> Bool { @chains.any(chain => chain.covers(tear)) }
+
+pub fn Board.is_legal(self, treaty: Treaty, tear: Tear) -> Bool {
+  @chains.any(chain => chain.permits(treaty, tear))
+}
+
+// Every legal tear, from left to right.
+pub fn Board.legal_tears(self, treaty: Treaty) -> List<Tear> {
+  claim every tear: Tear { result.has(tear) == @is_legal(treaty, tear) }
+
+  @chains.flat_map(chain => chain.legal_tears(treaty))
+}
+
+// Whether two dolls are in the same chain. A doll is joined to itself until it's torn out.
+pub spec fn Board.joins(self, a: Int, b: Int) -> Bool {
+  any chain in @chains {
+    chain.first <= a <= chain.last and chain.first <= b <= chain.last
+  }
+}
+
+pub fn Board.after(self, tear: Tear) -> Board {
+  require @covers(tear)
+
+  // Two dolls are joined only if they were before, and they stay so unless the tear parts them.
+  claim every a: Doll {
+    every b: Doll {
+      result.joins(a, b) == (@joins(a, b) and (max(a, b) < tear.first or tear.last < min(a, b)))
+    }
+  }
+
+  at = @chains.find_where(chain => chain.covers(tear)) else panic("a chain covers the tear")
+  Board { chains: @chains[..at] + @chains[at].pieces(tear) + @chains[at + 1..] }
+}
