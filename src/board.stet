@@ -98,6 +98,7 @@ pub spec fn Board.joins(self, a: Int, b: Int) -> Bool {
 
 pub fn Board.after(self, tear: Tear) -> Board {
   require @covers(tear)
+  claim never panics
 
   // Two dolls are joined only if they were before, and they stay so unless the tear parts them.
   claim every a: Doll {
@@ -106,6 +107,8 @@ pub fn Board.after(self, tear: Tear) -> Board {
     }
   }
 
+  // So the list can't grow without limit.
+  prove every i in 0..@chains.size { i < @chains[i].first }
   at = @chains.find_where(chain => chain.covers(tear)) else panic("a chain covers the tear")
   Board { chains: @chains[..at] + @chains[at].pieces(tear) + @chains[at + 1..] }
 }
