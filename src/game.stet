@@ -1,0 +1,132 @@
+// The rules of one game: the draft, the choice of who starts, and the tears.
+import ./board { Board, Deal, Tear }
+import ./refusal { Refusal }
+import ./treaty { Treaty }
+
+pub type Seat = drafter | chooser
+
+pub fn Seat.other(self) -> Seat {
+  if self is :drafter { :chooser } else { :drafter }
+}
+
+pub type Phase =
+  | drafting
+  | choosing
+  | tearing(turn: Seat)
+  | won(winner: Seat)
+  | forfeited(leaver: Seat)
+
+pub data Move { seat: Seat, before: Board, tear: Tear }
+
+pub type Game {
+  pub readonly opening: Board,
+  pub readonly board: Board,
+  pub readonly phase: Phase = :drafting,
+  pub readonly treaty: Treaty = Treaty([]),  // It permits nothing until it's drafted.
+  pub readonly starter: Seat? = none,
+  pub readonly moves: List<Move> = [],
+}
+  claim if @phase is :drafting | :choosing {
+    @moves.is_empty() and @starter is none and identical(@board, @opening)
+  }
+
+  // Every tear was permitted, and nobody has torn twice in a row.
+  claim every move in @moves { move.before.is_legal(@treaty, move.tear) }
+  claim every i in 1..@moves.size { @moves[i].seat != @moves[i - 1].seat }
+  claim if @phase is :tearing(turn) and @moves.last() is some(move) { move.seat != turn }
+
+  // The game goes on for just as long as a tear can be made, and the last one wins it.
+  claim if @phase is :choosing | :tearing(_) { can_tear(@board, @treaty) }
+  claim if @phase is :won(winner) {
+    not can_tear(@board, @treaty) and @moves.last() is some(move) and move.seat == winner
+  }
+
+pub spec fn can_tear(board: Board, treaty: Treaty) -> Bool {
+  any tear: Tear { board.is_legal(treaty, tear) }
+}
+
+fn is_stuck(board: Board, treaty: Treaty) -> Bool {
+  claim result == not can_tear(board, treaty)
+
+  tears = board.legal_tears(treaty)
+  prove if tears.size > 0 { tears.has(tears[0]) }
+  tears.is_empty()
+}
+
+pub fn Game.new(deal: Deal) -> Game { Game { opening: Board(deal), board: Board(deal) } }
+
+pub fn Game.is_over(self) -> Bool { @phase is :won(_) | :forfeited(_) }
+
+pub fn Game.draft(edit self, seat: Seat, treaty: Treaty) fails Refusal {
+  claim succeeds == (old @phase is :drafting and seat is :drafter and can_tear(old @board, treaty))
+  claim if succeeds {
+    identical(self, Game { ..old self, treaty, phase: :choosing })
+  }
+
+  claim if fails { identical(self, old self) }
+
+  if @is_over() { fail Refusal.game_is_over }
+  if @phase is not :drafting { fail Refusal.treaty_is_signed }
+  if seat is not :drafter { fail Refusal.not_your_turn }
+  if is_stuck(@board, treaty) { fail Refusal.treaty_permits_nothing }
+  @treaty = treaty
+  @phase = :choosing
+}
+
+pub fn Game.choose(edit self, seat: Seat, starter: Seat) fails Refusal {
+  claim succeeds == (old @phase is :choosing and seat is :chooser)
+  claim if succeeds {
+    identical(self, Game { ..old self, starter, phase: :tearing(starter) })
+  }
+
+  claim if fails { identical(self, old self) }
+
+  match @phase {
+    :drafting => fail Refusal.no_treaty_yet
+    :choosing => if seat is not :chooser { fail Refusal.not_your_turn }
+    :tearing(_) => fail Refusal.starter_is_chosen
+    :won(_) | :forfeited(_) => fail Refusal.game_is_over
+  }
+
+  @starter = starter
+  @phase = :tearing(starter)
+}
+
+pub fn Game.tear(edit self, seat: Seat, tear: Tear) fails Refusal {
+  claim succeeds == (old @phase == :tearing(seat) and (old @board).is_legal(old @treaty, tear))
+  claim if succeeds {
+    identical(@board, (old @board).after(tear))
+      and identical(@treaty, old @treaty)
+      and identical(@moves, old @moves + [Move { seat, before: old @board, tear }])
+      and (@phase == :won(seat) or @phase is :tearing(turn) and turn != seat)
+  }
+
+  claim if fails { identical(self, old self) }
+
+  match @phase {
+    :drafting => fail Refusal.no_treaty_yet
+    :choosing => fail Refusal.no_starter_yet
+    :tearing(turn) => if seat != turn { fail Refusal.not_your_turn }
+    :won(_) | :forfeited(_) => fail Refusal.game_is_over
+  }
+
+  if not @board.is_legal(@treaty, tear) { fail why_illegal(@board, tear) }
+  @moves.push(Move { seat, before: @board, tear })
+  @board = @board.after(tear)
+  @phase = if is_stuck(@board, @treaty) { :won(seat) } else { :tearing(seat.other()) }
+}
+
+fn why_illegal(board: Board, tear: Tear) -> Refusal {
+  for doll in tear.first..=tear.last {
+    if not board.has(doll) { return :no_such_doll(doll) }
+  }
+
+  if board.covers(tear) { :not_permitted } else { :not_one_chain }
+}
+
+pub fn Game.forfeit(edit self, seat: Seat) {
+  require not @is_over()
+  claim identical(self, Game { ..old self, phase: :forfeited(seat) })
+
+  @phase = :forfeited(seat)
+}
