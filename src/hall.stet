@@ -1,22 +1,135 @@
-// The state that all connections share: who is here.
-import shared_state { SharedState, Table, Visitor }
+// The state that all connections share: who is here, and their duels. Each change runs on a draft,
+// so one that's refused leaves nothing behind.
+import shared_state { SharedState, Table, Tx, Visitor }
+import tasks
+import ./board { Deal }
+import ./duel { Duel }
+import ./game { Game }
+import ./member { Member, Role }
 import ./name { Name }
+import ./notice { Listed, Notice }
+import ./refusal { Refusal }
+
+const max_listed = 50
+const notice_added = tasks.Notify.new()
 
 pub shared port Shared = SharedState<Hall>
 
-data Member {}
+pub type Hall {
+  members: Table<Name, Member> = Table(),
+  duels: Table<Name, Duel> = Table(),  // by host
+}
 
-pub type Hall { members: Table<Name, Member> = Table() }
-
-fn Hall.visit_tables(edit self, edit visitor: Visitor) { @members.visit(edit visitor) }
+fn Hall.visit_tables(edit self, edit visitor: Visitor) {
+  @members.visit(edit visitor)
+  @duels.visit(edit visitor)
+}
 
 pub fn new() -> SharedState<Hall> { shared_state.new(Hall {}, Hall.visit_tables) }
 
+// This wakes when the member's outbox gets a notice.
+pub fn doorbell(who: Name) -> tasks.Notify { notice_added.derive_from_text(who) }
+
+pub fn Hall.has_notices(self, who: Name) -> Bool { not @members.at(who).outbox.is_empty() }
+
+pub fn Hall.take_notices(edit self, who: Name) -> List<Frozen<Notice>> {
+  @members.at_to_edit(who).take_outbox()
+}
+
+fn Hall.tell_all(edit self, edit tx: Tx, names: [Name], notice: Notice) {
+  frozen = Frozen.of(notice)
+  for who in names {
+    @members.at_to_edit(who).tell(frozen)
+    tx.wake_all(doorbell(who))
+  }
+}
+
+pub fn Hall.tell(edit self, edit tx: Tx, who: Name, notice: Notice) {
+  @tell_all(edit tx, [who], notice)
+}
+
+fn Hall.role_of(self, who: Name) -> Role { @members.at(who).role }
+
 // Returns false if the name is taken.
-pub fn Hall.enter(edit self, who: Name) -> Bool {
+pub fn Hall.enter(edit self, edit tx: Tx, who: Name) -> Bool {
   if @members.has(who) { return false }
-  @members.put(who, Member {})
+  @members.put(who, Member())
+  @tell(edit tx, who, :greeting)
+  @list_duels(edit tx, who)
   true
 }
 
-pub fn Hall.exit(edit self, who: Name) { @members.remove(who) }
+pub fn Hall.exit(edit self, edit tx: Tx, who: Name) {
+  if not @members.has(who) { return }  // A cleanup that was interrupted runs again.
+  @go_to_lobby(edit tx, who)
+  @members.remove(who)
+}
+
+// Duels with a free seat come first.
+pub fn Hall.list_duels(edit self, edit tx: Tx, who: Name) {
+  var all = List<Listed>()
+  @duels.each((_, duel) => all.push(Listed { drafter: duel.drafter, chooser: duel.chooser }))
+  all.sort_by(duel => (duel.chooser is not none, duel.drafter[..]))
+  listed = all.first_items(max_listed)
+  @tell(edit tx, who, :duels(listed, all.size - listed.size))
+}
+
+pub fn Hall.host(edit self, edit tx: Tx, who: Name, deal: Deal) fails Refusal {
+  if @role_of(who) is :seated(_) { fail Refusal.already_seated }
+  game = Game(deal)
+  @members.at_to_edit(who).move_to(:seated(who))
+  @duels.put(who, Duel { drafter: who, game })
+  @tell(edit tx, who, :waiting(who, game.board))
+}
+
+pub fn Hall.join(edit self, edit tx: Tx, who: Name, host: Name) fails Refusal {
+  if @role_of(who) is :seated(_) { fail Refusal.already_seated }
+  if @duels.at(@duel_played_by(host)).chooser is not none { fail Refusal.seats_taken }
+  @members.at_to_edit(who).move_to(:seated(host))
+  @duels.at_to_edit(host).chooser = who
+  @tell_all(
+    edit tx,
+    @duels.at(host).everyone(),
+    :began(notice.Players { drafter: host, chooser: who }),
+  )
+}
+
+// Returns the duel's host.
+fn Hall.duel_played_by(self, player: Name) -> Name fails Refusal {
+  some(:seated(host)) = @members.get(player)?.role else fail Refusal.no_such_duel
+  host
+}
+
+pub fn Hall.leave(edit self, edit tx: Tx, who: Name) fails Refusal {
+  if @role_of(who) is :in_lobby { fail Refusal.not_at_a_duel }
+  @go_to_lobby(edit tx, who)
+}
+
+fn Hall.go_to_lobby(edit self, edit tx: Tx, who: Name) {
+  match @role_of(who) {
+    :in_lobby => {}
+    :seated(host) => @abandon(edit tx, who, host)
+  }
+}
+
+// A player who leaves forfeits, if there's anyone to forfeit to.
+fn Hall.abandon(edit self, edit tx: Tx, who: Name, host: Name) {
+  duel = copy @duels.at(host)
+  if duel.players() is some(players) {
+    seat = duel.seat_of(who) else panic("a seated member has a seat")
+    @duels.at_to_edit(host).game.forfeit(seat)
+    @tell_all(edit tx, duel.everyone(), :forfeited(who, players.at(seat.other())))
+  } else {
+    @tell_all(edit tx, duel.everyone(), :called_off(host))
+  }
+
+  @close(edit tx, host)
+}
+
+// Sends everyone at a duel back to the lobby.
+fn Hall.close(edit self, edit tx: Tx, host: Name) {
+  names = @duels.at(host).everyone()
+  @duels.remove(host)
+  for who in names { @members.at_to_edit(who).move_to(:in_lobby) }
+  @tell_all(edit tx, names, :in_lobby)
+}

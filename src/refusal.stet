@@ -1,6 +1,13 @@
 // Why a command was refused. A refused command changes nothing.
 
 pub type Refusal =
+  | not_a_command
+  | line_too_long
+  | bad_deal
+  | no_such_duel
+  | seats_taken
+  | already_seated
+  | not_at_a_duel
   | not_your_turn
   | no_treaty_yet
   | treaty_is_signed

@@ -1,10 +1,14 @@
-// Handles one connection: it asks for a name, and then reads commands.
+// Handles one connection: it asks for a name, and then reads commands and sends notices.
 import net
-import shared_state
+import shared_state { Tx }
 import tasks
 import server/listener
-import ./hall { Shared }
+import ./board { Deal }
+import ./command { Command }
+import ./hall { Hall, Shared }
 import ./name { Name }
+import ./refusal { Refusal }
+import ./words
 
 const max_line_size = 512
 
@@ -15,21 +19,62 @@ pub const options: listener.Options = listener.Options {
   limits: tasks.Limits { cpu: :per_slice(10s), memory: 16 << 20 },
 }
 
-// However a connection ends, its Visit is dropped, and that frees the name.
+// However a connection ends, its Visit is dropped, and that frees the name and any seat.
 unique type Visit { who: Name } cleanup exit(who)
 
-fn exit(who: Name) { shared_state.change(Shared, (hall, _) => hall.exit(who)) }
+fn exit(who: Name) {
+  shared_state.change(Shared, (state, tx) => state.exit(edit tx, who))
+}
 
 pub fn handle_connection(edit connection: listener.Connection) {
   visit = sign_in(edit connection) else return
+  who = visit.who
   connection.idle_timeout = forever  // People think, and watch. TCP keepalive drops a dead peer.
-  connection.send("Hello, {visit.who}.\n")
   loop {
+    send_notices(edit connection, who)
     connection.mark_idle()
-    if connection.read_line(max_line_size) == "quit" { return connection.send("Goodbye.\n") }
-    connection.send("Sorry: that isn't a command.\n")
+    {
+      order = read_command(edit connection, who) else continue
+      shared_state.change(Shared, (state, tx) => carry_out(edit state, edit tx, who, order))
+      if order is :quit { return connection.send("Goodbye.\n") }
+    } catch Refusal(refusal) {
+      shared_state.change(Shared, (state, tx) => state.tell(edit tx, who, :refused(refusal)))
+    }
   }
 }
+
+fn send_notices(edit connection: listener.Connection, who: Name) {
+  notices = shared_state.change(Shared, (state, _) => state.take_notices(who))
+  connection.send(notices.map(notice => words.of(notice.value, who)).join(""))
+}
+
+// Returns none for a blank line, or as soon as there are notices to send.
+fn read_command(edit connection: listener.Connection, who: Name) -> Command? {
+  line = try (connection.read_line_or(
+    max_line_size,
+    hall.doorbell(who),
+    () => shared_state.read(Shared, state => state.has_notices(who)),
+  ) catch :too_long {
+    connection.skip_line()
+    fail Refusal.line_too_long
+  })
+
+  command.parse(line.utf8_lossy())
+}
+
+fn carry_out(edit state: Hall, edit tx: Tx, who: Name, order: Command) {
+  match order {
+    :help => state.tell(edit tx, who, :help)
+    :duels => state.list_duels(edit tx, who)
+    :host(deal) => state.host(edit tx, who, deal else random_deal())
+    :join(host) => state.join(edit tx, who, host)
+    :leave => state.leave(edit tx, who)
+    :quit => {}  // Closing the connection does the rest.
+  }
+}
+
+// Three chains of 4 to 11 dolls are too many to see through, and few enough for a short game.
+fn random_deal() -> Deal { List.filled_by(3, _ => 4 + Random.below(8)) }
 
 // A line that isn't a name closes the connection, since the client may speak some other protocol.
 fn sign_in(edit connection: listener.Connection) -> Visit? {
@@ -41,7 +86,10 @@ fn sign_in(edit connection: listener.Connection) -> Visit? {
       return none
     }
 
-    if shared_state.change(Shared, (hall, _) => hall.enter(who)) { return Visit { who } }
+    if shared_state.change(Shared, (state, tx) => state.enter(edit tx, who)) {
+      return Visit { who }
+    }
+
     connection.send("Sorry: that name is taken. What's your name?\n")
   }
 }
