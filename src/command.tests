@@ -11,6 +11,27 @@ test "a deal is 1 to 9 chains of 1 to 20 dolls" {
   expect parse("host{sizes}") fails :bad_deal
 }
 
+test "a treaty is places, each followed by its sizes" {
+  treaty = Treaty([
+    Clause { place: :end, size: 1 },
+    Clause { place: :end, size: 2 },
+    Clause { place: :middle, size: 20 },
+  ])
+  expect parse(each("draft end 1 2 middle 20", "draft middle 20, end 2, end 1, end 2"))
+    == :play(:draft(treaty))
+
+  bad = each("", "1", "end", "end middle 1", "end 1 whole", "end 0", "end 21", "edge 1")
+  expect parse("draft {bad}") fails :bad_treaty
+}
+
+test "a tear is a doll, a range, or a run of neighbors" {
+  expect parse("tear 180") == :play(:tear(Tear { first: 180, last: 180 }))
+  expect parse(each("tear 4-6", "tear 4 5 6")) == :play(:tear(Tear { first: 4, last: 6 }))
+
+  bad = each("", "0", "181", "180 181", "4 6", "6-4", "4-", "-4", "4-5-6", "4-5 6", "x")
+  expect parse("tear {bad}") fails :bad_tear
+}
+
 test "no line panics" (verb: Text, rest: Text) {
-  _ = parse("{each(verb, "host", "join")} {rest}") catch _ { none }
+  _ = parse("{each(verb, "host", "join", "draft", "tear")} {rest}") catch _ { none }
 }

@@ -16,6 +16,8 @@ pub type Phase =
   | won(winner: Seat)
   | forfeited(leaver: Seat)
 
+pub type Action = draft(Treaty) | choose(starter: Seat) | tear(Tear)
+
 pub data Move { seat: Seat, before: Board, tear: Tear }
 
 pub type Game {
@@ -57,7 +59,15 @@ pub fn Game.new(deal: Deal) -> Game { Game { opening: Board(deal), board: Board(
 
 pub fn Game.is_over(self) -> Bool { @phase is :won(_) | :forfeited(_) }
 
-pub fn Game.draft(edit self, seat: Seat, treaty: Treaty) fails Refusal {
+pub fn Game.play(edit self, seat: Seat, action: Action) fails Refusal {
+  match action {
+    :draft(treaty) => @draft(seat, treaty)
+    :choose(starter) => @choose(seat, starter)
+    :tear(tear) => @tear(seat, tear)
+  }
+}
+
+fn Game.draft(edit self, seat: Seat, treaty: Treaty) fails Refusal {
   claim succeeds == (old @phase is :drafting and seat is :drafter and can_tear(old @board, treaty))
   claim if succeeds {
     identical(self, Game { ..old self, treaty, phase: :choosing })
@@ -73,7 +83,7 @@ pub fn Game.draft(edit self, seat: Seat, treaty: Treaty) fails Refusal {
   @phase = :choosing
 }
 
-pub fn Game.choose(edit self, seat: Seat, starter: Seat) fails Refusal {
+fn Game.choose(edit self, seat: Seat, starter: Seat) fails Refusal {
   claim succeeds == (old @phase is :choosing and seat is :chooser)
   claim if succeeds {
     identical(self, Game { ..old self, starter, phase: :tearing(starter) })
@@ -92,7 +102,7 @@ pub fn Game.choose(edit self, seat: Seat, starter: Seat) fails Refusal {
   @phase = :tearing(starter)
 }
 
-pub fn Game.tear(edit self, seat: Seat, tear: Tear) fails Refusal {
+fn Game.tear(edit self, seat: Seat, tear: Tear) fails Refusal {
   claim succeeds == (old @phase == :tearing(seat) and (old @board).is_legal(old @treaty, tear))
   claim if succeeds {
     identical(@board, (old @board).after(tear))

@@ -4,10 +4,10 @@ import shared_state { SharedState, Table, Tx, Visitor }
 import tasks
 import ./board { Deal }
 import ./duel { Duel }
-import ./game { Game }
+import ./game { Action, Game }
 import ./member { Member, Role }
 import ./name { Name }
-import ./notice { Listed, Notice }
+import ./notice { Listed, Notice, Players }
 import ./refusal { Refusal }
 
 const max_listed = 50
@@ -76,10 +76,9 @@ pub fn Hall.list_duels(edit self, edit tx: Tx, who: Name) {
 
 pub fn Hall.host(edit self, edit tx: Tx, who: Name, deal: Deal) fails Refusal {
   if @role_of(who) is :seated(_) { fail Refusal.already_seated }
-  game = Game(deal)
   @members.at_to_edit(who).move_to(:seated(who))
-  @duels.put(who, Duel { drafter: who, game })
-  @tell(edit tx, who, :waiting(who, game.board))
+  @duels.put(who, Duel { drafter: who, game: Game(deal) })
+  @show_change(edit tx, who)
 }
 
 pub fn Hall.join(edit self, edit tx: Tx, who: Name, host: Name) fails Refusal {
@@ -87,11 +86,34 @@ pub fn Hall.join(edit self, edit tx: Tx, who: Name, host: Name) fails Refusal {
   if @duels.at(@duel_played_by(host)).chooser is not none { fail Refusal.seats_taken }
   @members.at_to_edit(who).move_to(:seated(host))
   @duels.at_to_edit(host).chooser = who
-  @tell_all(
-    edit tx,
-    @duels.at(host).everyone(),
-    :began(notice.Players { drafter: host, chooser: who }),
-  )
+  @announce(edit tx, host, :began(Players { drafter: host, chooser: who }))
+  @show_change(edit tx, host)
+}
+
+pub fn Hall.play(edit self, edit tx: Tx, who: Name, action: Action) fails Refusal {
+  :seated(host) = @role_of(who) else fail Refusal.not_seated
+  players = @duels.at(host).players() else fail Refusal.no_opponent_yet
+  seat = players.seat_of(who)
+  @duels.at_to_edit(host).game.play(seat, action)
+  @announce(edit tx, host, :played(players, seat, action))
+  @show_change(edit tx, host)
+}
+
+pub fn Hall.look(edit self, edit tx: Tx, who: Name) fails Refusal {
+  @tell(edit tx, who, @duel_attended_by(who).view())
+}
+
+pub fn Hall.list_tears(edit self, edit tx: Tx, who: Name) fails Refusal {
+  game = @duel_attended_by(who).game
+  if game.phase is :drafting { fail Refusal.no_treaty_yet }
+  @tell(edit tx, who, :tears(game.board.legal_tears(game.treaty)))
+}
+
+fn Hall.duel_attended_by(self, who: Name) -> read Duel fails Refusal {
+  match @role_of(who) {
+    :in_lobby => fail Refusal.not_at_a_duel
+    :seated(host) => @duels.at(host)
+  }
 }
 
 // Returns the duel's host.
@@ -114,16 +136,23 @@ fn Hall.go_to_lobby(edit self, edit tx: Tx, who: Name) {
 
 // A player who leaves forfeits, if there's anyone to forfeit to.
 fn Hall.abandon(edit self, edit tx: Tx, who: Name, host: Name) {
-  duel = copy @duels.at(host)
-  if duel.players() is some(players) {
-    seat = duel.seat_of(who) else panic("a seated member has a seat")
-    @duels.at_to_edit(host).game.forfeit(seat)
-    @tell_all(edit tx, duel.everyone(), :forfeited(who, players.at(seat.other())))
+  if @duels.at(host).players() is some(players) {
+    @duels.at_to_edit(host).game.forfeit(players.seat_of(who))
+    @show_change(edit tx, host)
   } else {
-    @tell_all(edit tx, duel.everyone(), :called_off(host))
+    @announce(edit tx, host, :called_off(host))
+    @close(edit tx, host)
   }
+}
 
-  @close(edit tx, host)
+fn Hall.announce(edit self, edit tx: Tx, host: Name, notice: Notice) {
+  @tell_all(edit tx, @duels.at(host).everyone(), notice)
+}
+
+// Shows a duel to everyone at it, and closes it if its game is over.
+fn Hall.show_change(edit self, edit tx: Tx, host: Name) {
+  @announce(edit tx, host, @duels.at(host).view())
+  if @duels.at(host).game.is_over() { @close(edit tx, host) }
 }
 
 // Sends everyone at a duel back to the lobby.

@@ -1,8 +1,9 @@
 // All that a member can be told. These are facts, and words.stet puts them into words.
-import ./board { Board }
-import ./game { Seat }
+import ./board { Board, Tear }
+import ./game { Action, Phase, Seat }
 import ./name { Name }
 import ./refusal { Refusal }
+import ./treaty { Treaty }
 
 pub data Players { drafter: Name, chooser: Name }
 
@@ -10,8 +11,17 @@ pub fn Players.at(self, seat: Seat) -> Name {
   if seat is :drafter { @drafter } else { @chooser }
 }
 
+pub fn Players.seat_of(self, who: Name) -> Seat {
+  require who == @drafter or who == @chooser
+
+  if who == @drafter { :drafter } else { :chooser }
+}
+
 // A duel as the lobby lists it. It has no chooser until someone joins.
 pub data Listed { drafter: Name, chooser: Name? }
+
+// What anyone at a duel can see.
+pub data Scene { players: Players, board: Board, treaty: Treaty, phase: Phase }
 
 pub type Notice =
   | greeting
@@ -21,5 +31,7 @@ pub type Notice =
   | waiting(host: Name, board: Board)
   | began(Players)
   | called_off(host: Name)
-  | forfeited(leaver: Name, winner: Name)
+  | played(players: Players, seat: Seat, action: Action)
+  | scene(Scene)
+  | tears(List<Tear>)
   | in_lobby

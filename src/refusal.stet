@@ -4,10 +4,14 @@ pub type Refusal =
   | not_a_command
   | line_too_long
   | bad_deal
+  | bad_treaty
+  | bad_tear
   | no_such_duel
   | seats_taken
   | already_seated
   | not_at_a_duel
+  | not_seated
+  | no_opponent_yet
   | not_your_turn
   | no_treaty_yet
   | treaty_is_signed

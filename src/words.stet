@@ -1,10 +1,11 @@
 // Puts notices into words.
-import ./board { max_chains }
+import ./board { Tear, max_chains }
+import ./game { Action, Seat }
 import ./name { Name }
-import ./notice { Listed, Notice }
+import ./notice { Listed, Notice, Players, Scene }
 import ./picture
 import ./refusal { Refusal }
-import ./treaty { max_chain_size }
+import ./treaty { Place, Treaty, max_chain_size }
 
 const help = """
   One player drafts a treaty, which says how chains of paper dolls may be torn.
@@ -14,8 +15,22 @@ const help = """
     host              start a duel on chains that are dealt for you, and draft
     host 5 7 9        the same, on chains of these sizes
     join NAME         sit down against NAME, and choose who starts
+    draft end 2 middle 1 3
+                      permit 2 dolls from an end, or 1 or 3 from the middle
+    first, second     choose when you tear
+    tear 4, tear 4-6  tear out these dolls
+    tears             list the legal tears
+    look              show the duel again
     leave             go back to the lobby, which forfeits your game
     quit              disconnect
+  """
+
+const how_to_draft = """
+  Your draft. Name each place, and then how many dolls may be torn from there:
+    end      from either end of a chain, even if that's all that's left of it
+    middle   from inside a chain, which leaves two
+    whole    a whole chain of just that size
+  For example: draft end 2 middle 1 3
   """
 
 // Returns whole lines, worded for the member who will read them.
@@ -28,7 +43,9 @@ pub fn of(notice: Notice, reader: Name) -> Text {
     :waiting(host, board) => "\n{picture.draw(board)}\nWaiting for someone to type: join {host}\n"
     :began(players) => "{players.chooser} sits down against {players.drafter}.\n"
     :called_off(host) => "{host} calls off the duel.\n"
-    :forfeited(leaver, winner) => "{leaver} leaves, so {winner} wins by forfeit.\n"
+    :played(players, seat, action) => "{players.at(seat)} {deed(players, action)}.\n"
+    :scene(scene) => "{sight(scene)}{prompt(scene, reader)}\n"
+    :tears(tears) => "Legal tears: {tear_list(tears)}\n"
     :in_lobby => "You're back in the lobby.\n"
   }
 }
@@ -38,10 +55,15 @@ fn reason(refusal: Refusal) -> Text {
     :not_a_command => "that isn't a command. Type help for the list."
     :line_too_long => "that line is too long."
     :bad_deal => "name 1 to {max_chains} chains of 1 to {max_chain_size} dolls, as in: host 5 7 9"
+    :bad_treaty =>
+      "follow end, middle or whole with sizes up to {max_chain_size}, as in: draft end 1 2"
+    :bad_tear => "name dolls that are side by side, as in: tear 4, or tear 4-6"
     :no_such_duel => "nobody of that name is playing. Type duels for the list."
     :seats_taken => "both seats are taken."
     :already_seated => "you're seated at a duel. Finish it, or leave."
     :not_at_a_duel => "you aren't at a duel."
+    :not_seated => "you aren't playing."
+    :no_opponent_yet => "wait for an opponent first."
     :not_your_turn => "it isn't your turn."
     :no_treaty_yet => "the treaty hasn't been drafted yet."
     :treaty_is_signed => "the treaty has already been drafted."
@@ -51,7 +73,7 @@ fn reason(refusal: Refusal) -> Text {
     :treaty_permits_nothing => "that treaty permits no tear of these chains."
     :no_such_doll(doll) => "there's no doll {doll}."
     :not_one_chain => "those dolls aren't in one chain."
-    :not_permitted => "the treaty doesn't permit that tear."
+    :not_permitted => "the treaty doesn't permit that tear. Type tears for the list."
   }
 }
 
@@ -68,4 +90,61 @@ fn duels(listed: [Listed], unlisted: Int) -> Text {
 
   if unlisted > 0 { text.add("  and {unlisted} more\n") }
   text
+}
+
+fn dolls(tear: Tear) -> Text {
+  if tear.first == tear.last { "{tear.first}" } else { "{tear.first}-{tear.last}" }
+}
+
+fn tear_list(tears: [Tear]) -> Text { tears.map(tear => dolls(tear)).join(", ") }
+
+table phrase(place: Place) -> Str {
+  :end    => "from an end"
+  :middle => "from the middle"
+  :whole  => "as a whole chain"
+}
+
+fn terms(treaty: Treaty) -> Text {
+  var parts = List<Text>()
+  for place in Place.all {
+    sizes = treaty.clauses.filter(clause => clause.place == place).map(clause => "{clause.size}")
+    if not sizes.is_empty() { parts.push("{sizes.join(" or ")} {phrase(place)}") }
+  }
+
+  parts.join("; ")
+}
+
+fn deed(players: Players, action: Action) -> Text {
+  match action {
+    :draft(_) => "drafts the treaty"
+    :choose(:chooser) => "chooses to go first"
+    :choose(:drafter) => "chooses to let {players.drafter} go first"
+    :tear(tear) => "tears {dolls(tear)}"
+  }
+}
+
+// The dolls and the treaty, for as long as they matter.
+fn sight(scene: Scene) -> Text {
+  match scene.phase {
+    :drafting => "\n{picture.draw(scene.board)}\n"
+    :choosing | :tearing(_) =>
+      "\n{picture.draw(scene.board)}\nTreaty: tear {terms(scene.treaty)}.\n"
+    :won(_) | :forfeited(_) => ""
+  }
+}
+
+// What the duel is waiting for, or how it ended.
+fn prompt(scene: Scene, reader: Name) -> Text {
+  Players { drafter, chooser } = scene.players
+  match scene.phase {
+    :drafting if reader == drafter => how_to_draft
+    :drafting => "{drafter} is drafting the treaty."
+    :choosing if reader == chooser => "Your choice. Will you tear first or second?"
+    :choosing => "{chooser} is choosing who starts."
+    :tearing(turn) if reader == scene.players.at(turn) => "Your tear."
+    :tearing(turn) => "It's {scene.players.at(turn)}'s tear."
+    :won(winner) => "No tear is left, so {scene.players.at(winner)} wins!"
+    :forfeited(leaver) =>
+      "{scene.players.at(leaver)} leaves, so {scene.players.at(leaver.other())} wins by forfeit."
+  }
 }
