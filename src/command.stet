@@ -10,6 +10,7 @@ pub type Command =
   | duels
   | host(Deal?)  // With no deal, the server makes one up.
   | join(Name)
+  | watch(Name)
   | play(Action)
   | look
   | tears
@@ -27,6 +28,7 @@ pub fn parse(line: Str) -> Command? fails Refusal {
     ["host"] => :host(none)
     ["host", ..] => :host(parse_deal(words[1..]) else fail Refusal.bad_deal)
     ["join", who] => :join(name.parse(who) else fail Refusal.no_such_duel)
+    ["watch", who] => :watch(name.parse(who) else fail Refusal.no_such_duel)
     ["draft", ..] => :play(:draft(parse_treaty(words[1..]) else fail Refusal.bad_treaty))
     ["first"] => :play(:choose(:chooser))
     ["second"] => :play(:choose(:drafter))

@@ -2,16 +2,17 @@
 import ./game { Game }
 import ./name { Name }
 import ./notice { Notice, Players, Scene }
+import ./verdict
 
 // There's no chooser until someone joins.
-pub data Duel { drafter: Name, chooser: Name? = none, game: Game }
+pub data Duel { drafter: Name, chooser: Name? = none, spectators: List<Name> = [], game: Game }
 
 pub fn Duel.players(self) -> Players? { Players { drafter: @drafter, chooser: try @chooser } }
 
 pub fn Duel.everyone(self) -> List<Name> {
   var names: List<Name> = [@drafter]
   if @chooser is some(chooser) { names.push(chooser) }
-  names
+  names + @spectators
 }
 
 // The duel as it stands.
@@ -19,3 +20,5 @@ pub fn Duel.view(self) -> Notice {
   players = @players() else return :waiting(@drafter, @game.board)
   :scene(Scene { players, board: @game.board, treaty: @game.treaty, phase: @game.phase })
 }
+
+pub fn Duel.verdict(self) -> Notice? { :verdict(try @players(), try verdict.of(@game)) }

@@ -61,7 +61,7 @@ pub fn Hall.enter(edit self, edit tx: Tx, who: Name) -> Bool {
 
 pub fn Hall.exit(edit self, edit tx: Tx, who: Name) {
   if not @members.has(who) { return }  // A cleanup that was interrupted runs again.
-  @go_to_lobby(edit tx, who)
+  @get_up(edit tx, who)
   @members.remove(who)
 }
 
@@ -76,6 +76,7 @@ pub fn Hall.list_duels(edit self, edit tx: Tx, who: Name) {
 
 pub fn Hall.host(edit self, edit tx: Tx, who: Name, deal: Deal) fails Refusal {
   if @role_of(who) is :seated(_) { fail Refusal.already_seated }
+  @get_up(edit tx, who)
   @members.at_to_edit(who).move_to(:seated(who))
   @duels.put(who, Duel { drafter: who, game: Game(deal) })
   @show_change(edit tx, who)
@@ -84,10 +85,22 @@ pub fn Hall.host(edit self, edit tx: Tx, who: Name, deal: Deal) fails Refusal {
 pub fn Hall.join(edit self, edit tx: Tx, who: Name, host: Name) fails Refusal {
   if @role_of(who) is :seated(_) { fail Refusal.already_seated }
   if @duels.at(@duel_played_by(host)).chooser is not none { fail Refusal.seats_taken }
+  @get_up(edit tx, who)
   @members.at_to_edit(who).move_to(:seated(host))
   @duels.at_to_edit(host).chooser = who
   @announce(edit tx, host, :began(Players { drafter: host, chooser: who }))
   @show_change(edit tx, host)
+}
+
+// The players aren't told, since a spectator's name could carry a hint.
+pub fn Hall.watch(edit self, edit tx: Tx, who: Name, player: Name) fails Refusal {
+  if @role_of(who) is :seated(_) { fail Refusal.already_seated }
+  host = @duel_played_by(player)
+  @get_up(edit tx, who)
+  @members.at_to_edit(who).move_to(:watching(host))
+  @duels.at_to_edit(host).spectators.push(who)
+  @tell(edit tx, who, :watching(host))
+  @look(edit tx, who)
 }
 
 pub fn Hall.play(edit self, edit tx: Tx, who: Name, action: Action) fails Refusal {
@@ -101,6 +114,9 @@ pub fn Hall.play(edit self, edit tx: Tx, who: Name, action: Action) fails Refusa
 
 pub fn Hall.look(edit self, edit tx: Tx, who: Name) fails Refusal {
   @tell(edit tx, who, @duel_attended_by(who).view())
+  if @role_of(who) is :watching(host) and @duels.at(host).verdict() is some(verdict) {
+    @tell(edit tx, who, verdict)
+  }
 }
 
 pub fn Hall.list_tears(edit self, edit tx: Tx, who: Name) fails Refusal {
@@ -112,7 +128,7 @@ pub fn Hall.list_tears(edit self, edit tx: Tx, who: Name) fails Refusal {
 fn Hall.duel_attended_by(self, who: Name) -> read Duel fails Refusal {
   match @role_of(who) {
     :in_lobby => fail Refusal.not_at_a_duel
-    :seated(host) => @duels.at(host)
+    :seated(host) | :watching(host) => @duels.at(host)
   }
 }
 
@@ -123,14 +139,20 @@ fn Hall.duel_played_by(self, player: Name) -> Name fails Refusal {
 }
 
 pub fn Hall.leave(edit self, edit tx: Tx, who: Name) fails Refusal {
-  if @role_of(who) is :in_lobby { fail Refusal.not_at_a_duel }
-  @go_to_lobby(edit tx, who)
+  role = @role_of(who)
+  if role is :in_lobby { fail Refusal.not_at_a_duel }
+  @get_up(edit tx, who)
+  if role is :watching(_) { @tell(edit tx, who, :in_lobby) }
 }
 
-fn Hall.go_to_lobby(edit self, edit tx: Tx, who: Name) {
+fn Hall.get_up(edit self, edit tx: Tx, who: Name) {
   match @role_of(who) {
     :in_lobby => {}
     :seated(host) => @abandon(edit tx, who, host)
+    :watching(host) => {
+      @duels.at_to_edit(host).spectators.retain(spectator => spectator != who)
+      @members.at_to_edit(who).move_to(:in_lobby)
+    }
   }
 }
 
@@ -152,6 +174,10 @@ fn Hall.announce(edit self, edit tx: Tx, host: Name, notice: Notice) {
 // Shows a duel to everyone at it, and closes it if its game is over.
 fn Hall.show_change(edit self, edit tx: Tx, host: Name) {
   @announce(edit tx, host, @duels.at(host).view())
+  if @duels.at(host).verdict() is some(verdict) {
+    @tell_all(edit tx, @duels.at(host).spectators, verdict)
+  }
+
   if @duels.at(host).game.is_over() { @close(edit tx, host) }
 }
 

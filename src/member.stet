@@ -3,7 +3,7 @@ import ./name { Name }
 import ./notice { Notice }
 
 // A duel goes by the name of its host, who is its drafter.
-pub type Role = in_lobby | seated(host: Name)
+pub type Role = in_lobby | seated(host: Name) | watching(host: Name)
 
 // The outbox is emptied before each of the member's commands is read, and only their own duel adds
 // to it, so it never holds more than one duel's notices.
@@ -11,11 +11,32 @@ pub type Member {
   pub readonly role: Role = :in_lobby,
   pub readonly outbox: List<Frozen<Notice>> = [],
 }
+  // Whatever a seated player is about to be sent, it isn't a verdict.
+  claim if @role is :seated(_) { not @outbox.any(notice => notice.is_verdict()) }
 
 pub fn Member.new() -> Member { Member {} }
 
-pub fn Member.tell(edit self, notice: Frozen<Notice>) { @outbox.push(notice) }
+pub fn Member.tell(edit self, notice: Frozen<Notice>) {
+  proved require not (@role is :seated(_) and notice.is_verdict())
 
-pub fn Member.move_to(edit self, role: Role) { @role = role }
+  @outbox.push(notice)
+}
+
+// A spectator who sits down may still have a verdict on its way, which mustn't arrive.
+pub fn Member.move_to(edit self, role: Role) {
+  if role is :seated(_) { @outbox.retain(notice => not notice.is_verdict()) }
+  @role = role
+}
 
 pub fn Member.take_outbox(edit self) -> List<Frozen<Notice>> { replace(edit @outbox, []) }
+
+test "a verdict that hasn't been sent is dropped when its spectator sits down" (
+  unsent: List<Notice>,
+) {
+  var member = Member()
+  member.move_to(:watching("ann"))
+  for notice in unsent { member.tell(Frozen.of(notice)) }
+  member.move_to(:seated("bob"))
+  expect member.take_outbox().map(notice => notice.value)
+    == unsent.filter(notice => notice is not :verdict(_, _))
+}

@@ -4,6 +4,7 @@ import ./game { Action, Phase, Seat }
 import ./name { Name }
 import ./refusal { Refusal }
 import ./treaty { Treaty }
+import ./verdict { Verdict }
 
 pub data Players { drafter: Name, chooser: Name }
 
@@ -33,5 +34,9 @@ pub type Notice =
   | called_off(host: Name)
   | played(players: Players, seat: Seat, action: Action)
   | scene(Scene)
+  | watching(host: Name)
+  | verdict(Players, Verdict)
   | tears(List<Tear>)
   | in_lobby
+
+pub fn Notice.is_verdict(self) -> Bool { self is :verdict(_, _) }

@@ -68,6 +68,7 @@ fn carry_out(edit state: Hall, edit tx: Tx, who: Name, order: Command) {
     :duels => state.list_duels(edit tx, who)
     :host(deal) => state.host(edit tx, who, deal else random_deal())
     :join(host) => state.join(edit tx, who, host)
+    :watch(player) => state.watch(edit tx, who, player)
     :play(action) => state.play(edit tx, who, action)
     :look => state.look(edit tx, who)
     :tears => state.list_tears(edit tx, who)

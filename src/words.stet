@@ -6,6 +6,7 @@ import ./notice { Listed, Notice, Players, Scene }
 import ./picture
 import ./refusal { Refusal }
 import ./treaty { Place, Treaty, max_chain_size }
+import ./verdict { Verdict }
 
 const help = """
   One player drafts a treaty, which says how chains of paper dolls may be torn.
@@ -15,6 +16,7 @@ const help = """
     host              start a duel on chains that are dealt for you, and draft
     host 5 7 9        the same, on chains of these sizes
     join NAME         sit down against NAME, and choose who starts
+    watch NAME        watch NAME's duel, and see who should win
     draft end 2 middle 1 3
                       permit 2 dolls from an end, or 1 or 3 from the middle
     first, second     choose when you tear
@@ -45,6 +47,8 @@ pub fn of(notice: Notice, reader: Name) -> Text {
     :called_off(host) => "{host} calls off the duel.\n"
     :played(players, seat, action) => "{players.at(seat)} {deed(players, action)}.\n"
     :scene(scene) => "{sight(scene)}{prompt(scene, reader)}\n"
+    :watching(host) => "You're watching {host}'s duel.\n"
+    :verdict(players, verdict) => "Verdict: {forecast(players, verdict)}\n  {workings(verdict)}\n"
     :tears(tears) => "Legal tears: {tear_list(tears)}\n"
     :in_lobby => "You're back in the lobby.\n"
   }
@@ -84,7 +88,7 @@ fn duels(listed: [Listed], unlisted: Int) -> Text {
   for duel in listed {
     text.add(match duel.chooser {
       none => "  {duel.drafter} is waiting for an opponent: join {duel.drafter}\n"
-      some(chooser) => "  {duel.drafter} is playing {chooser}\n"
+      some(chooser) => "  {duel.drafter} is playing {chooser}: watch {duel.drafter}\n"
     })
   }
 
@@ -147,4 +151,20 @@ fn prompt(scene: Scene, reader: Name) -> Text {
     :forfeited(leaver) =>
       "{scene.players.at(leaver)} leaves, so {scene.players.at(leaver.other())} wins by forfeit."
   }
+}
+
+fn forecast(players: Players, verdict: Verdict) -> Text {
+  turn = verdict.turn else {
+    return "{players.chooser} should win, by going {if verdict.is_winning { "first" } else { "second" }}."
+  }
+
+  if verdict.is_winning {
+    "{players.at(turn)} should win, by tearing {verdict.winning_tears.map(tear => dolls(tear)).join(" or ")}."
+  } else {
+    "{players.at(turn.other())} should win, whatever {players.at(turn)} tears."
+  }
+}
+
+fn workings(verdict: Verdict) -> Text {
+  "Chain values: {verdict.chain_values.map(value => "{value}").join(" ")} (xor {verdict.total})."
 }
