@@ -2,6 +2,7 @@
 import ./game { Game }
 import ./name { Name }
 import ./notice { Notice, Players, Scene }
+import ./review
 import ./verdict
 
 // There's no chooser until someone joins.
@@ -22,3 +23,5 @@ pub fn Duel.view(self) -> Notice {
 }
 
 pub fn Duel.verdict(self) -> Notice? { :verdict(try @players(), try verdict.of(@game)) }
+
+pub fn Duel.review(self) -> Notice? { :review(try @players(), try review.of(@game)) }

@@ -178,6 +178,7 @@ fn Hall.show_change(edit self, edit tx: Tx, host: Name) {
     @tell_all(edit tx, @duels.at(host).spectators, verdict)
   }
 
+  if @duels.at(host).review() is some(review) { @announce(edit tx, host, review) }
   if @duels.at(host).game.is_over() { @close(edit tx, host) }
 }
 

@@ -298,3 +298,40 @@ test "a spectator who stops reading doesn't hold up the players" with scenarios 
     expect say("another", "cat").contains("Hello, cat.")  // The stalled connection was dropped.
   })
 }
+
+test "the end of a game brings everyone its turning points" with scenarios {
+  with_server(() => {
+    seat_players("3 2")
+    sign_in(["cat"])
+    _ = say("cat", "watch ann")
+    _ = say("ann", "draft end 1 2 middle 1 2")
+    var before_end = say("bob", "second")
+    before_end += say("ann", "tear 2")
+    before_end += say("bob", "tear 4")
+    before_end += say("ann", "tear 1")
+    before_end += say("bob", "tear 3")
+    expect not before_end.contains("would have won")
+
+    expect say("ann", "tear 5").contains("Turning points:")
+    for who in ["bob", "cat"] {
+      expect receive(who).lines().last_items(7) == [
+        "No tear is left, so ann wins!",
+        "",
+        "Turning points:",
+        "  The choice: bob went second, but going first would have won.",
+        "  Tear 1, at [1-3] [4-5]: ann tore 2, but 1 would have won.",
+        "  Tear 2, at [1] [3] [4-5]: bob tore 4, but 4-5 would have won.",
+        "You're back in the lobby.",
+      ]
+    }
+  })
+}
+
+test "a forfeited game is reviewed as far as it went" with scenarios {
+  with_server(() => {
+    seat_players("3 2")
+    _ = say("ann", "draft end 1 2 middle 1 2")
+    _ = say("bob", "first\ntear 1")
+    expect say("ann", "leave").contains("No turning points: bob chose well and never slipped.\n")
+  })
+}

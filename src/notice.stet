@@ -3,6 +3,7 @@ import ./board { Board, Tear }
 import ./game { Action, Phase, Seat }
 import ./name { Name }
 import ./refusal { Refusal }
+import ./review { Review }
 import ./treaty { Treaty }
 import ./verdict { Verdict }
 
@@ -36,6 +37,7 @@ pub type Notice =
   | scene(Scene)
   | watching(host: Name)
   | verdict(Players, Verdict)
+  | review(Players, Review)
   | tears(List<Tear>)
   | in_lobby
 

@@ -1,10 +1,11 @@
 // Puts notices into words.
-import ./board { Tear, max_chains }
+import ./board { Board, Tear, max_chains }
 import ./game { Action, Seat }
 import ./name { Name }
 import ./notice { Listed, Notice, Players, Scene }
 import ./picture
 import ./refusal { Refusal }
+import ./review { Review }
 import ./treaty { Place, Treaty, max_chain_size }
 import ./verdict { Verdict }
 
@@ -49,6 +50,7 @@ pub fn of(notice: Notice, reader: Name) -> Text {
     :scene(scene) => "{sight(scene)}{prompt(scene, reader)}\n"
     :watching(host) => "You're watching {host}'s duel.\n"
     :verdict(players, verdict) => "Verdict: {forecast(players, verdict)}\n  {workings(verdict)}\n"
+    :review(players, review) => turning_points(players, review)
     :tears(tears) => "Legal tears: {tear_list(tears)}\n"
     :in_lobby => "You're back in the lobby.\n"
   }
@@ -96,9 +98,11 @@ fn duels(listed: [Listed], unlisted: Int) -> Text {
   text
 }
 
-fn dolls(tear: Tear) -> Text {
-  if tear.first == tear.last { "{tear.first}" } else { "{tear.first}-{tear.last}" }
+fn span(first: Int, last: Int) -> Text {
+  if first == last { "{first}" } else { "{first}-{last}" }
 }
+
+fn dolls(tear: Tear) -> Text { span(tear.first, tear.last) }
 
 fn tear_list(tears: [Tear]) -> Text { tears.map(tear => dolls(tear)).join(", ") }
 
@@ -167,4 +171,31 @@ fn forecast(players: Players, verdict: Verdict) -> Text {
 
 fn workings(verdict: Verdict) -> Text {
   "Chain values: {verdict.chain_values.map(value => "{value}").join(" ")} (xor {verdict.total})."
+}
+
+fn chain_list(board: Board) -> Text {
+  board.chains.map(chain => "[{span(chain.first, chain.last)}]").join(" ")
+}
+
+fn turning_points(players: Players, review: Review) -> Text {
+  var points = List<Text>()
+  if review.better_starter is some(starter) {
+    (chosen, better) = if starter is :chooser { ("second", "first") } else { ("first", "second") }
+    points.push(
+      "  The choice: {players.chooser} went {chosen}, but going {better} would have won.\n"
+    )
+  }
+
+  for slip in review.slips {
+    points.push(
+      "  Tear {slip.at + 1}, at {chain_list(slip.move.before)}: {players.at(slip.move.seat)} tore "
+        + "{dolls(slip.move.tear)}, but {dolls(slip.better)} would have won.\n"
+    )
+  }
+
+  if points.is_empty() {
+    return "\nNo turning points: {players.chooser} chose well and never slipped.\n"
+  }
+
+  "\nTurning points:\n{points.join("")}"
 }

@@ -1,0 +1,72 @@
+// A finished game's turning points: the places where a player could have forced a win, and gave
+// it away. The chooser can always force one, so a game with no turning point is theirs.
+import ./board { Tear }
+import ./game { Game, Move, Seat }
+import ./grundy { Values }
+
+// `at` is the move's index in the game, and `better` is a tear that would have kept the win.
+pub data Slip { at: Size, move: Move, better: Tear }
+
+pub type Review {
+  pub readonly better_starter: Seat?,  // This is none if the chooser chose well.
+  pub readonly slips: List<Slip>,
+}
+
+spec fn gave_away_win(values: Values, move: Move) -> Bool {
+  values.is_winning(move.before)
+    and move.before.covers(move.tear)
+    and values.is_winning(move.before.after(move.tear))
+}
+
+spec fn keeps_win(values: Values, move: Move, tear: Tear) -> Bool {
+  move.before.is_legal(values.treaty, tear) and not values.is_winning(move.before.after(tear))
+}
+
+fn find_slips(values: Values, moves: [Move]) -> List<Slip> {
+  proved require every move in moves { move.before.is_legal(values.treaty, move.tear) }
+  claim every slip in result {
+    moves.get(slip.at) == slip.move
+      and gave_away_win(values, slip.move)
+      and keeps_win(values, slip.move, slip.better)
+  }
+
+  claim every at, move in moves {
+    if gave_away_win(values, move) { result.any(slip => slip.at == at) }
+  }
+
+  var slips = List<Slip>()
+  for at, move in moves {
+    if better_tear(values, move) is some(better) { slips.push(Slip { at, move, better }) }
+  }
+
+  slips
+}
+
+fn better_tear(values: Values, move: Move) -> Tear? {
+  proved require move.before.is_legal(values.treaty, move.tear)
+  claim (result is not none) == gave_away_win(values, move)
+  claim if result is some(tear) { keeps_win(values, move, tear) }
+
+  proof grundy.winning_means_leaving_a_loss(values, move.before)
+  if not values.is_winning(move.before.after(move.tear)) { return none }
+  values.winning_tears(move.before).first()
+}
+
+// There's no review until the game is over, or if it ended before the starter was chosen.
+pub fn of(game: Game) -> Review? {
+  claim (result is not none) == (game.is_over() and game.starter is not none)
+  claim if result is some(review) {
+    identical(review.slips, find_slips(Values(game.treaty), game.moves))
+      and (review.better_starter is none)
+        == ((game.starter == :chooser) == Values(game.treaty).is_winning(game.opening))
+  }
+
+  if not game.is_over() { return none }
+  starter = try game.starter
+  values = Values(game.treaty)
+  best: Seat = if values.is_winning(game.opening) { :chooser } else { :drafter }
+  Review {
+    better_starter: if starter == best { none } else { best },
+    slips: find_slips(values, game.moves),
+  }
+}
