@@ -10,6 +10,8 @@ pub data Duel { drafter: Name, chooser: Name? = none, spectators: List<Name> = [
 
 pub fn Duel.players(self) -> Players? { Players { drafter: @drafter, chooser: try @chooser } }
 
+pub spec fn Duel.seats(self, who: Name) -> Bool { @drafter == who or @chooser == who }
+
 pub fn Duel.everyone(self) -> List<Name> {
   var names: List<Name> = [@drafter]
   if @chooser is some(chooser) { names.push(chooser) }

@@ -19,6 +19,23 @@ pub type Hall {
   members: Table<Name, Member> = Table(),
   duels: Table<Name, Duel> = Table(),  // by host
 }
+  // A member's role says where they really are. So all that Member promises of someone who's seated
+  // is true of both players of every duel.
+  claim every host: Name {
+    every who: Name {
+      (role_in(@members, who) == :seated(host))
+          == (@duels.get(host) is some(duel) and duel.seats(who))
+        and (role_in(@members, who) == :watching(host))
+          == (@duels.get(host) is some(duel) and duel.spectators.has(who))
+    }
+  }
+  claim every host: Name {
+    if @duels.get(host) is some(duel) { duel.drafter == host }
+  }
+
+spec fn role_in(members: Table<Name, Member>, who: Name) -> Role? {
+  if members.get(who) is some(member) { member.role } else { none }
+}
 
 fn Hall.visit_tables(edit self, edit visitor: Visitor) {
   @members.visit(edit visitor)
@@ -37,14 +54,25 @@ pub fn Hall.take_notices(edit self, who: Name) -> List<Frozen<Notice>> {
 }
 
 fn Hall.tell_all(edit self, edit tx: Tx, names: [Name], notice: Notice) {
+  proved require if notice.is_verdict() {
+    every who in names { role_in(@members, who) is some(:watching(_)) }
+  }
+
+  claim identical(@duels, old @duels)
+  claim every other: Name { role_in(@members, other) == role_in(old @members, other) }
+
   frozen = Frozen.of(notice)
   for who in names {
+    invariant every other: Name { role_in(@members, other) == role_in(old @members, other) }
+
     @members.at_to_edit(who).tell(frozen)
     tx.wake_all(doorbell(who))
   }
 }
 
 pub fn Hall.tell(edit self, edit tx: Tx, who: Name, notice: Notice) {
+  proved require if notice.is_verdict() { role_in(@members, who) is some(:watching(_)) }
+
   @tell_all(edit tx, [who], notice)
 }
 
@@ -145,7 +173,17 @@ pub fn Hall.leave(edit self, edit tx: Tx, who: Name) fails Refusal {
   if role is :watching(_) { @tell(edit tx, who, :in_lobby) }
 }
 
+// Takes a member back to the lobby. Only a player's going disturbs anyone else.
 fn Hall.get_up(edit self, edit tx: Tx, who: Name) {
+  claim role_in(@members, who) == :in_lobby
+  claim if role_in(old @members, who) is not some(:seated(_)) {
+    every host: Name {
+      if (old @duels).get(host) is some(before) {
+        @duels.get(host) is some(duel) and duel.chooser == before.chooser
+      }
+    }
+  }
+
   match @role_of(who) {
     :in_lobby => {}
     :seated(host) => @abandon(edit tx, who, host)
@@ -168,6 +206,8 @@ fn Hall.abandon(edit self, edit tx: Tx, who: Name, host: Name) {
 }
 
 fn Hall.announce(edit self, edit tx: Tx, host: Name, notice: Notice) {
+  proved require not notice.is_verdict()
+
   @tell_all(edit tx, @duels.at(host).everyone(), notice)
 }
 
@@ -184,8 +224,20 @@ fn Hall.show_change(edit self, edit tx: Tx, host: Name) {
 
 // Sends everyone at a duel back to the lobby.
 fn Hall.close(edit self, edit tx: Tx, host: Name) {
+  claim every who: Name {
+    if role_in(old @members, who) == :seated(host) { role_in(@members, who) == :in_lobby }
+  }
+
   names = @duels.at(host).everyone()
   @duels.remove(host)
-  for who in names { @members.at_to_edit(who).move_to(:in_lobby) }
+  for at, who in names {
+    invariant every other: Name {
+      role_in(@members, other)
+        == if names[..at].has(other) { some(:in_lobby) } else { role_in(old @members, other) }
+    }
+
+    @members.at_to_edit(who).move_to(:in_lobby)
+  }
+
   @tell_all(edit tx, names, :in_lobby)
 }

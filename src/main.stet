@@ -6,8 +6,16 @@ import cli
 import net
 import tasks
 import server/listener
+import ./duel
+import ./grundy
 import ./hall { Shared }
+import ./review
 import ./talk
+import ./verdict
+
+// Who should win is worked out only for a verdict or a review, so no other notice can give it away.
+claim never uses grundy.Values.new except [verdict.of, review.of]
+claim never uses verdict.of except [duel.Duel.verdict]
 
 data Options is cli.Cli {
   listen: net.Address,  // where players connect
