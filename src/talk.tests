@@ -1,0 +1,87 @@
+import random
+
+const people: List<Name> = ["ann", "bob", "cat", "dan"]
+
+// Tears come up often enough that most games which start can finish.
+const lines: List<Text> = [
+  "host 3 2",
+  "join ann",
+  "join bob",
+  "join cat",
+  "watch ann",
+  "watch bob",
+  "watch dan",
+  "draft end 1 2 middle 1",
+  "draft end 2",
+  "first",
+  "second",
+  "look",
+  "tears",
+  "duels",
+  "tear 1",
+  "tear 2",
+  "tear 3",
+  "tear 4",
+  "tear 5",
+  "tear 1-2",
+  "tear 2-3",
+  "tear 4-5",
+]
+
+fn obeys(who: Name, line: Str) -> Bool {
+  {
+    order = command.parse(line) else panic("the line isn't blank")
+    shared_state.change(Shared, (state, tx) => carry_out(edit state, edit tx, who, order))
+    true
+  } catch _ {
+    false
+  }
+}
+
+fn enter(who: Name) {
+  expect shared_state.change(Shared, (state, tx) => state.enter(edit tx, who))
+}
+
+// Has a crowd do anything, and returns how many verdicts and wins were read. People read late here,
+// so notices are still waiting when they change places.
+fn run_crowd(seed: u64) -> (Int, Int) {
+  var rng = random.new(seed), last_watched = Map<Name, Bool>(), verdicts = 0, wins = 0
+  for who in people { enter(who) }
+
+  for _ in 0..2000 {
+    who = people[rng.below(people.size)]
+    match rng.below(200) {
+      0 => {
+        exit(who)
+        enter(who)
+        last_watched[who] = false
+      }
+      1 => _ = obeys(who, "leave")
+      2..=20 => {
+        notices = shared_state.change(Shared, (state, _) => state.take_notices(who))
+        text = notices.map(notice => words.of(notice.value, who)).join("")
+        if text.contains("Verdict") { expect last_watched.get(who) == true }
+        verdicts += text.count("Verdict")
+        wins += text.count("wins!")
+      }
+      else => {
+        line = lines[rng.below(lines.size)]
+        verb = line.cut(' ').0
+        if obeys(who, line) and verb is "host" | "join" | "watch" {
+          last_watched[who] = verb == "watch"
+        }
+      }
+    }
+  }
+
+  (verdicts, wins)
+}
+
+test "only those who last asked to watch read a verdict" (seed: u64) with Shared = hall.new() {
+  _ = run_crowd(seed)
+}
+
+test "the crowd gets as far as verdicts and wins" with Shared = hall.new() {
+  (verdicts, wins) = run_crowd(1)
+  expect verdicts > 0 and wins > 0
+}
