@@ -11,6 +11,9 @@ import ./notice { Listed, Notice, Players }
 import ./refusal { Refusal }
 
 const max_listed = 50
+
+// A player's move is what tells the spectators, so this bounds the time and memory that it takes.
+const max_spectators = 1000
 const notice_added = tasks.Notify.new()
 
 pub shared port Shared = SharedState<Hall>
@@ -125,6 +128,7 @@ pub fn Hall.watch(edit self, edit tx: Tx, who: Name, player: Name) fails Refusal
   if @role_of(who) is :seated(_) { fail Refusal.already_seated }
   host = @duel_played_by(player)
   @get_up(edit tx, who)
+  if @duels.at(host).spectators.size >= max_spectators { fail Refusal.gallery_is_full }
   @members.at_to_edit(who).move_to(:watching(host))
   @duels.at_to_edit(host).spectators.push(who)
   @tell(edit tx, who, :watching(host))

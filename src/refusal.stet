@@ -8,6 +8,7 @@ pub type Refusal =
   | bad_tear
   | no_such_duel
   | seats_taken
+  | gallery_is_full
   | already_seated
   | not_at_a_duel
   | not_seated

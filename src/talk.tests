@@ -85,3 +85,16 @@ test "the crowd gets as far as verdicts and wins" with Shared = hall.new() {
   (verdicts, wins) = run_crowd(1)
   expect verdicts > 0 and wins > 0
 }
+
+test "a duel has room for 1,000 spectators" with Shared = hall.new() {
+  for who in people { enter(who) }
+  expect obeys("ann", "host") and obeys("bob", "host") and obeys("cat", "watch bob")
+  for i in 0..1000 {
+    enter("fan-{i}")
+    expect obeys("fan-{i}", "watch ann")
+  }
+
+  expect not obeys("cat", "watch ann") and obeys("cat", "look")  // cat is still watching bob.
+  expect obeys("fan-0", "watch ann")
+  expect obeys("fan-0", "leave") and obeys("cat", "watch ann")
+}

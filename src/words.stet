@@ -66,6 +66,7 @@ fn reason(refusal: Refusal) -> Text {
     :bad_tear => "name dolls that are side by side, as in: tear 4, or tear 4-6"
     :no_such_duel => "nobody of that name is playing. Type duels for the list."
     :seats_taken => "both seats are taken."
+    :gallery_is_full => "that duel has no room for another spectator."
     :already_seated => "you're seated at a duel. Finish it, or leave."
     :not_at_a_duel => "you aren't at a duel."
     :not_seated => "you aren't playing."
