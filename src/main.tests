@@ -319,8 +319,8 @@ test "the end of a game brings everyone its turning points" with scenarios {
         "",
         "Turning points:",
         "  The choice: bob went second, but going first would have won.",
-        "  Tear 1, at [1-3] [4-5]: ann tore 2, but 1 would have won.",
-        "  Tear 2, at [1] [3] [4-5]: bob tore 4, but 4-5 would have won.",
+        "  Move 1, at [1-3] [4-5]: ann tore 2, but 1 would have won.",
+        "  Move 2, at [1] [3] [4-5]: bob tore 4, but 4-5 would have won.",
         "You're back in the lobby.",
       ]
     }

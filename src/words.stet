@@ -189,7 +189,7 @@ fn turning_points(players: Players, review: Review) -> Text {
 
   for slip in review.slips {
     points.push(
-      "  Tear {slip.at + 1}, at {chain_list(slip.move.before)}: {players.at(slip.move.seat)} tore "
+      "  Move {slip.at + 1}, at {chain_list(slip.move.before)}: {players.at(slip.move.seat)} tore "
         + "{dolls(slip.move.tear)}, but {dolls(slip.better)} would have won.\n"
     )
   }
