@@ -1,15 +1,77 @@
-// Runs the built server, for what a simulation can't show: real sockets and real sizes.
+// Runs the built server, for what a simulation can't show: real sockets and real sizes. It plays
+// the longest game there is, under the widest treaty, before a crowd.
 // The program's path is in PROGRAM, and a free port is in PORT.
 import exec
 import net
 import settings
 import server/listener
 
-// Reads lines until one has `wanted` in it, and returns that one.
-fn read_until(edit client: listener.Connection, wanted: Str) -> Text {
+const crowd_size = 200
+
+unique type Client { socket: net.Conn, connection: listener.Connection }
+
+fn Client.new(port: net.Port, name: Str) -> Client {
+  socket = net.connect("127.0.0.1", port)
+  connection = listener.wrap_outgoing(socket.id(), 60s)
+  var client = Client { socket, connection }
+  _ = client.say(name, "Hello, {name}.")
+  client
+}
+
+// Returns the lines up to and including the first that has `wanted` in it.
+fn Client.read_until(edit self, wanted: Str) -> Text {
+  var text = ""
   loop {
-    line = client.read_line(4096).utf8_lossy()
-    if line.contains(wanted) { return line }
+    line = @connection.read_line(1 << 16).utf8_lossy()
+    text.add("{line}\n")
+    if line.contains(wanted) { return text }
+  }
+}
+
+fn Client.say(edit self, line: Str, wanted: Str) -> Text {
+  @connection.send("{line}\n")
+  @connection.flush()
+  @read_until(wanted)
+}
+
+fn play_longest_game(port: net.Port) {
+  var ann = Client(port, "ann"), bob = Client(port, "bob")
+  var players_saw = ann.say("host{" 20".repeat(9)}", "join ann")
+  players_saw += bob.say("join ann", "is drafting")
+
+  var crowd = List<Client>()
+  for i in 0..crowd_size {
+    var fan = Client(port, "fan-{i}")
+    _ = fan.say("watch ann", "is drafting")
+    crowd.push(fan)
+  }
+
+  sizes = List.filled_by(20, i => "{i + 1}").join(" ")
+  players_saw += ann.say("draft end {sizes} middle {sizes} whole {sizes}", "is choosing")
+  players_saw += bob.say("first", "Your tear.")
+  if bob.say("tears", "Legal tears").count(",") != 9 * 210 - 1 { panic("some tears aren't listed") }
+
+  // Tearing the even dolls first leaves as many chains as there can be.
+  for move in 0..180 {
+    doll = if move < 90 { 2 * move + 2 } else { 2 * (move - 90) + 1 }
+    edit player = if move % 2 == 0 { bob } else { ann }
+    players_saw += player.say("tear {doll}", "tears {doll}.")
+    for edit fan in crowd {
+      if fan.read_until("tears {doll}.").count("Verdict") != (if move == 0 { 2 } else { 1 }) {
+        panic("a spectator missed a verdict")
+      }
+    }
+  }
+
+  if players_saw.contains("Verdict") { panic("a player was sent a verdict") }
+  ending = bob.read_until("lobby")
+  if not ending.contains("ann wins!") or not ending.contains("Turning points:") {
+    panic("the game ended wrongly")
+  }
+
+  for edit fan in crowd { _ = fan.say("host", "Waiting for someone") }
+  if bob.say("duels", "and {crowd_size - 50} more").count("is waiting") != 50 {
+    panic("the wrong number of duels is listed")
   }
 }
 
@@ -21,10 +83,6 @@ fn main() {
     else panic("the server didn't start")
   if Exec.stream(server, :output)?.next() is none { panic("the server didn't start") }
 
-  socket = net.connect("127.0.0.1", port)
-  var client = listener.wrap_outgoing(socket.id(), 30s)
-  client.send("ann\n")
-  _ = read_until(edit client, "Hello, ann.")
-
+  play_longest_game(port)
   if exec.stop(server, :term, 10s) is not :exited(0) { panic("the server didn't stop cleanly") }
 }
