@@ -12,7 +12,7 @@ pub type Member {
   pub readonly outbox: List<Frozen<Notice>> = [],
 }
   // Whatever a seated player is about to be sent, it isn't a verdict.
-  claim if @role is :seated(_) { not @outbox.any(notice => notice.is_verdict()) }
+  claim if @role is :seated(_) { not @outbox.any(notice => notice is :verdict(_, _)) }
 
 pub fn Member.new() -> Member { Member {} }
 
