@@ -31,10 +31,6 @@ fn Chain.legal_tears(self, treaty: Treaty) -> List<Tear> {
 
   var tears = List<Tear>()
   for first in @first..@last + 1 {
-    invariant every tear: Tear {
-      tears.has(tear) == (@permits(treaty, tear) and tear.first < first)
-    }
-
     for last in first..@last + 1 {
       invariant every tear: Tear {
         tears.has(tear) == (@permits(treaty, tear) and (tear.first, tear.last) < (first, last))

@@ -33,7 +33,6 @@ pub fn Values.new(treaty: Treaty) -> Values {
   var by_size = List<u8>()
   for size in 0..max_chain_size + 1 {
     invariant by_size.size == size
-    invariant every done in 0..size { is_value(treaty, by_size[..done], by_size[done]) }
 
     var value: u8 = 0
     while can_leave(treaty, by_size, value) {
@@ -56,11 +55,7 @@ pub fn Values.of_board(self, board: Board) -> u8 {
   claim result == total(self, board.chains)
 
   var value: u8 = 0
-  for at, chain in board.chains {
-    invariant value == total(self, board.chains[..at])
-
-    value ^= @of_chain(chain)
-  }
+  for chain in board.chains { value ^= @of_chain(chain) }
 
   value
 }

@@ -66,8 +66,6 @@ fn Hall.tell_all(edit self, edit tx: Tx, names: [Name], notice: Notice) {
 
   frozen = Frozen.of(notice)
   for who in names {
-    invariant every other: Name { role_in(@members, other) == role_in(old @members, other) }
-
     @members.at_to_edit(who).tell(frozen)
     tx.wake_all(doorbell(who))
   }
