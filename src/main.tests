@@ -335,3 +335,12 @@ test "a forfeited game is reviewed as far as it went" with scenarios {
     expect say("ann", "leave").contains("No turning points: bob chose well and never slipped.\n")
   })
 }
+
+test "a line that's never finished ends the connection" with scenarios {
+  with_server(() => {
+    sign_in(["ann"])
+    expect send("ann", "hos") == ""
+    wait(61s)
+    expect receive("ann") == "Sorry: that took too long. Goodbye.\n"
+  })
+}
