@@ -12,3 +12,17 @@
 4. Only the drafter writes the treaty and only the chooser picks who starts. After that we take turns, and every tear is one that the treaty permits.
 5. Whoever makes the last tear wins, and nobody is left waiting for a tear that can't be made.
 6. My review blames me only for a win that I really gave away, and what it suggests would have kept it.
+
+## Other rules
+- A name is 1 to 20 letters, digits, `-` or `_`, and is held until its connection ends. Names and commands ignore case.
+- A first line that isn't a name closes the connection, and so does a minute without one. After that, a mistyped command or a line over 512 bytes is just refused.
+- Someone with a name may be silent for ever. They're dropped after a minute of leaving a line unfinished, or of not reading what they're sent.
+- A lost connection forfeits, and there's no resuming a game.
+- A duel starts with 1 to 9 chains of 1 to 20 dolls. A plain `host` deals three chains of 4 to 11.
+- The treaty is drafted once both seats are taken, can't be changed, and has to permit at least one tear of the chains.
+- A tear takes neighboring dolls from one chain. One from the middle has to leave a doll on each side.
+- `tear 4 5 6` means `tear 4-6`. `tear 4 6` is refused, since it could mean two dolls or three.
+- A seated player can't watch any duel, and isn't told who is watching. There's no chat, since it could carry a verdict.
+- A spectator who hosts, joins or watches something else stops watching. Sitting down drops any verdict that hadn't been sent yet.
+- A duel has room for 1,000 spectators. `duels` lists 50, those with a free seat first, and counts the rest.
+- When a game ends, its players and spectators get the review once and go back to the lobby. A forfeited game is reviewed too, if the starter had been chosen.
