@@ -29,16 +29,28 @@ fn can_leave(treaty: Treaty, smaller: [u8], value: u8) -> Bool {
 
 pub fn Values.new(treaty: Treaty) -> Values {
   claim identical(result.treaty, treaty)
+  claim never panics
+  claim terminates
 
   var by_size = List<u8>()
   for size in 0..max_chain_size + 1 {
     invariant by_size.size == size
+
+    // No chain is worth more than its size, so the search ends.
+    invariant every smaller, worth in by_size { worth <= smaller }
 
     var value: u8 = 0
     while can_leave(treaty, by_size, value) {
       invariant every lower: u8 {
         if lower < value { leaves(treaty, by_size, lower) }
       }
+
+      invariant value <= size
+      decreases size - value
+
+      prove every a: u8 {
+        every b: u8 { (a ^ b) <= a + b }
+      } by bits
 
       value += 1
     }
@@ -49,7 +61,11 @@ pub fn Values.new(treaty: Treaty) -> Values {
   Values { treaty, by_size }
 }
 
-pub fn Values.of_chain(self, chain: Chain) -> u8 { @by_size[chain.size()] }
+pub fn Values.of_chain(self, chain: Chain) -> u8 {
+  claim is_value(@treaty, @by_size[..chain.last - chain.first + 1], result)
+
+  @by_size[chain.size()]
+}
 
 pub fn Values.of_board(self, board: Board) -> u8 {
   claim result == total(self, board.chains)

@@ -20,6 +20,15 @@ pub fn of(game: Game) -> Verdict? {
       and if game.phase is :tearing(turn) { verdict.turn == turn } else { verdict.turn is none }
   }
 
+  // Each chain has its own value, in the order of the picture.
+  claim if result is some(verdict) {
+    verdict.total == Values(game.treaty).of_board(game.board)
+      and verdict.chain_values.size == game.board.chains.size
+      and every at, chain in game.board.chains {
+        verdict.chain_values[at] == Values(game.treaty).of_chain(chain)
+      }
+  }
+
   turn: Seat? = match game.phase {
     :choosing => none
     :tearing(seat) => seat
