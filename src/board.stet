@@ -26,8 +26,18 @@ pub fn Chain.permits(self, treaty: Treaty, tear: Tear) -> Bool {
     and treaty.permits(tear.first - @first, tear.last - tear.first + 1, @last - tear.last)
 }
 
+// This order has no repeats, and leaves no room for a hint at which tear is best.
+pub spec fn runs_left_to_right(tears: [Tear]) -> Bool {
+  every j in 0..tears.size {
+    every i in 0..j {
+      (tears[i].first, tears[i].last) < (tears[j].first, tears[j].last)
+    }
+  }
+}
+
 fn Chain.legal_tears(self, treaty: Treaty) -> List<Tear> {
   claim every tear: Tear { result.has(tear) == @permits(treaty, tear) }
+  claim runs_left_to_right(result)
 
   var tears = List<Tear>()
   for first in @first..@last + 1 {
@@ -60,6 +70,11 @@ pub type Board { pub readonly chains: List<Chain> }
   }
 
 pub fn Board.new(deal: Deal) -> Board {
+  // The chains have the sizes that were dealt, and no number is skipped.
+  claim result.chains.size == deal.size and result.chains[0].first == 1
+  claim every at, chain in result.chains { chain.last - chain.first + 1 == deal[at] }
+  claim every at in 1..deal.size { result.chains[at].first == result.chains[at - 1].last + 1 }
+
   var chains = List<Chain>(), dealt = 0
   for size in deal {
     chains.push(Chain { first: dealt + 1, last: dealt + size })
@@ -75,12 +90,23 @@ pub fn Board.has(self, doll: Int) -> Bool { @chains.any(chain => chain.has(doll)
 pub fn Board.covers(self, tear: Tear) -> Bool { @chains.any(chain => chain.covers(tear)) }
 
 pub fn Board.is_legal(self, treaty: Treaty, tear: Tear) -> Bool {
+  // This is said without Chain's helpers, which the other claims share with the code.
+  claim result == any chain in @chains {
+    chain.first <= tear.first
+      and tear.last <= chain.last
+      and treaty.permits(
+        tear.first - chain.first,
+        tear.last + 1 - tear.first,
+        chain.last - tear.last,
+      )
+  }
+
   @chains.any(chain => chain.permits(treaty, tear))
 }
 
-// Every legal tear, from left to right.
 pub fn Board.legal_tears(self, treaty: Treaty) -> List<Tear> {
   claim every tear: Tear { result.has(tear) == @is_legal(treaty, tear) }
+  claim runs_left_to_right(result)
 
   @chains.flat_map(chain => chain.legal_tears(treaty))
 }

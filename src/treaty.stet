@@ -14,6 +14,8 @@ pub type Treaty { pub readonly clauses: List<Clause> }
 
 // The clauses are put in order without repeats, so that a treaty reads one way only.
 pub fn Treaty.new(clauses: [Clause]) -> Treaty {
+  claim every clause: Clause { result.clauses.has(clause) == clauses.has(clause) }
+
   var ordered = clauses.sorted_by(clause => (Int(clause.place), clause.size))
   ordered.dedup()
   Treaty { clauses: ordered }
@@ -33,6 +35,17 @@ table is_at(place: Place, left: Int, right: Int) -> Bool {
 
 // Whether `size` dolls may be torn out from between `left` dolls and `right` dolls.
 pub fn Treaty.permits(self, left: Int, size: Int, right: Int) -> Bool {
+  // This is the drafter's instructions, said without `is_at`.
+  claim if left >= 0 and right >= 0 {
+    result == any clause in @clauses {
+      clause.size == size and match clause.place {
+        :end => min(left, right) == 0
+        :middle => min(left, right) >= 1
+        :whole => left + right == 0
+      }
+    }
+  }
+
   @clauses.any(clause => clause.size == size and is_at(clause.place, left, right))
 }
 
