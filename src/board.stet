@@ -118,6 +118,15 @@ pub spec fn Board.joins(self, a: Int, b: Int) -> Bool {
   }
 }
 
+// Whether any dolls that are joined here were joined on `earlier`. So none has come back, either.
+pub spec fn Board.rejoins_nothing(self, earlier: Board) -> Bool {
+  every a: Doll {
+    every b: Doll {
+      if @joins(a, b) { earlier.joins(a, b) }
+    }
+  }
+}
+
 pub fn Board.after(self, tear: Tear) -> Board {
   require @covers(tear)
   claim never panics

@@ -32,6 +32,16 @@ pub type Game {
     @moves.is_empty() and @starter is none and identical(@board, @opening)
   }
 
+  // The moves lead from the opening to the board, each from where the last left off. The review
+  // relies on that.
+  claim identical(@opening, if @moves.first() is some(move) { move.before } else { @board })
+  claim every i in 1..@moves.size { @moves[i - 1].leads_to(@moves[i].before) }
+  claim if @moves.last() is some(move) { move.leads_to(@board) }
+
+  // The seat that was chosen tears first.
+  claim if @moves.first() is some(move) { @starter == move.seat }
+  claim if @phase is :tearing(turn) and @moves.is_empty() { @starter == turn }
+
   // Every tear was permitted, and nobody has torn twice in a row.
   claim every move in @moves { move.before.is_legal(@treaty, move.tear) }
   claim every i in 1..@moves.size { @moves[i].seat != @moves[i - 1].seat }
@@ -42,6 +52,45 @@ pub type Game {
   claim if @phase is :won(winner) {
     not can_tear(@board, @treaty) and @moves.last() is some(move) and move.seat == winner
   }
+
+  claim every method { @follows(old self) }
+
+spec fn Move.leads_to(self, board: Board) -> Bool {
+  @before.covers(@tear) and identical(board, @before.after(@tear))
+}
+
+// Whether this game is `earlier`, or `earlier` with more played. Nothing that was settled is
+// undone.
+pub spec fn Game.follows(self, earlier: Game) -> Bool {
+  @board.rejoins_nothing(earlier.board)
+    and identical(@opening, earlier.opening)
+    and @moves.starts_with(earlier.moves)
+    and (earlier.phase is :drafting
+      or identical(@treaty, earlier.treaty) and @phase is not :drafting)
+    and (earlier.starter is none or @starter == earlier.starter)
+    and (earlier.phase is :drafting | :choosing | :tearing(_) or identical(self, earlier))
+}
+
+// Whether it's this seat's turn to do this, and the rules allow it.
+pub spec fn Game.allows(self, seat: Seat, action: Action) -> Bool {
+  match action {
+    :draft(treaty) => @phase is :drafting and seat is :drafter and can_tear(@board, treaty)
+    :choose(_) => @phase is :choosing and seat is :chooser
+    :tear(tear) => @phase == :tearing(seat) and @board.is_legal(@treaty, tear)
+  }
+}
+
+// Whether this game is what the action makes of `before`.
+pub spec fn Game.results_from(self, before: Game, seat: Seat, action: Action) -> Bool {
+  identical(@opening, before.opening) and match action {
+    :draft(treaty) => @phase is :choosing and identical(@treaty, treaty)
+    :choose(starter) =>
+      @phase == :tearing(starter) and @moves.is_empty() and identical(@treaty, before.treaty)
+    :tear(tear) => @phase is :tearing(_) | :won(_)
+      and identical(@treaty, before.treaty)
+      and identical(@moves, before.moves + [Move { seat, before: before.board, tear }])
+  }
+}
 
 pub spec fn can_tear(board: Board, treaty: Treaty) -> Bool {
   any tear: Tear { board.is_legal(treaty, tear) }
@@ -55,11 +104,22 @@ fn is_stuck(board: Board, treaty: Treaty) -> Bool {
   tears.is_empty()
 }
 
-pub fn Game.new(deal: Deal) -> Game { Game { opening: Board(deal), board: Board(deal) } }
+pub fn Game.new(deal: Deal) -> Game {
+  claim result.phase is :drafting and identical(result.board, Board(deal))
 
-pub fn Game.is_over(self) -> Bool { @phase is :won(_) | :forfeited(_) }
+  Game { opening: Board(deal), board: Board(deal) }
+}
+
+pub fn Game.is_over(self) -> Bool {
+  claim result == (@phase is not :drafting | :choosing | :tearing(_))
+
+  @phase is :won(_) | :forfeited(_)
+}
 
 pub fn Game.play(edit self, seat: Seat, action: Action) fails Refusal {
+  claim succeeds == (old self).allows(seat, action)
+  claim if succeeds { @results_from(old self, seat, action) } else { identical(self, old self) }
+
   match action {
     :draft(treaty) => @draft(seat, treaty)
     :choose(starter) => @choose(seat, starter)
