@@ -4,7 +4,7 @@ import shared_state { SharedState, Table, Tx, Visitor }
 import tasks
 import ./board { Deal }
 import ./duel { Duel }
-import ./game { Action, Game }
+import ./game { Action, Game, can_tear }
 import ./member { Member, Role }
 import ./name { Name }
 import ./notice { Listed, Notice, Players }
@@ -35,6 +35,73 @@ pub type Hall {
   claim every host: Name {
     if @duels.get(host) is some(duel) { duel.drafter == host }
   }
+
+  // Nothing is drafted until two people are seated.
+  claim every host: Name {
+    if @duels.get(host) is some(duel) {
+      duel.chooser != host and (duel.chooser is not none or duel.game.phase is :drafting)
+    }
+  }
+
+  // No command takes a duel backward, and only a player's own move or departure changes a game.
+  claim every pub method { @follows(old self) }
+  claim every pub method except [play, leave, exit] {
+    every host: Name { @keeps_game(old self, host) }
+  }
+
+// Whether every duel that's still here has gone on from where it was. A seat never changes hands,
+// so nobody who has watched a verdict can take one.
+pub spec fn Hall.follows(self, earlier: Hall) -> Bool {
+  every host: Name {
+    if earlier.duels.get(host) is some(before) and @duels.get(host) is some(duel) {
+      duel.game.follows(before.game) and (before.chooser is none or duel.chooser == before.chooser)
+    }
+  }
+}
+
+// Whether this host's game, if they had one, is still here and just as it was.
+pub spec fn Hall.keeps_game(self, earlier: Hall, host: Name) -> Bool {
+  if earlier.duels.get(host) is some(before) {
+    @duels.get(host) is some(duel) and identical(duel.game, before.game)
+  } else {
+    true
+  }
+}
+
+// Whether every game is as it was, apart from one that this member was playing.
+pub spec fn Hall.keeps_games_of_others(self, earlier: Hall, who: Name) -> Bool {
+  every host: Name {
+    role_in(earlier.members, who) == :seated(host) or @keeps_game(earlier, host)
+  }
+}
+
+spec fn Hall.keeps_other_duels(self, earlier: Hall, host: Name) -> Bool {
+  every other: Name {
+    other == host or identical(@duels.get(other), earlier.duels.get(other))
+  }
+}
+
+// Whether this member sits opposite someone, and the game allows their seat to do this.
+pub spec fn Hall.allows(self, who: Name, action: Action) -> Bool {
+  role_in(@members, who) is some(:seated(host))
+    and @duels.get(host) is some(duel)
+    and duel.chooser is not none
+    and duel.game.allows(if who == host { :drafter } else { :chooser }, action)
+}
+
+// Whether this member's game is what their action made of it. Only the last tear closes a duel.
+pub spec fn Hall.results_from(self, earlier: Hall, who: Name, action: Action) -> Bool {
+  role_in(earlier.members, who) is some(:seated(host))
+    and earlier.duels.get(host) is some(before)
+    and if @duels.get(host) is some(duel) {
+      duel.game.results_from(before.game, if who == host { :drafter } else { :chooser }, action)
+        and not duel.game.is_over()
+    } else {
+      action is :tear(tear)
+        and before.game.board.covers(tear)
+        and not can_tear(before.game.board.after(tear), before.game.treaty)
+    }
+}
 
 spec fn role_in(members: Table<Name, Member>, who: Name) -> Role? {
   if members.get(who) is some(member) { member.role } else { none }
@@ -89,6 +156,9 @@ pub fn Hall.enter(edit self, edit tx: Tx, who: Name) -> Bool {
 }
 
 pub fn Hall.exit(edit self, edit tx: Tx, who: Name) {
+  claim @keeps_games_of_others(old self, who)
+  claim if role_in(old @members, who) is some(:seated(host)) { @duels.get(host) is none }
+
   if not @members.has(who) { return }  // A cleanup that was interrupted runs again.
   @get_up(edit tx, who)
   @members.remove(who)
@@ -104,6 +174,11 @@ pub fn Hall.list_duels(edit self, edit tx: Tx, who: Name) {
 }
 
 pub fn Hall.host(edit self, edit tx: Tx, who: Name, deal: Deal) fails Refusal {
+  claim succeeds == (role_in(old @members, who) is not some(:seated(_)))
+  claim if succeeds {
+    @duels.get(who) is some(duel) and identical(duel.game, Game(deal))
+  }
+
   if @role_of(who) is :seated(_) { fail Refusal.already_seated }
   @get_up(edit tx, who)
   @members.at_to_edit(who).move_to(:seated(who))
@@ -134,6 +209,10 @@ pub fn Hall.watch(edit self, edit tx: Tx, who: Name, player: Name) fails Refusal
 }
 
 pub fn Hall.play(edit self, edit tx: Tx, who: Name, action: Action) fails Refusal {
+  claim @keeps_games_of_others(old self, who)
+  claim succeeds == (old self).allows(who, action)
+  claim if succeeds { @results_from(old self, who, action) }
+
   :seated(host) = @role_of(who) else fail Refusal.not_seated
   players = @duels.at(host).players() else fail Refusal.no_opponent_yet
   seat = players.seat_of(who)
@@ -169,6 +248,9 @@ fn Hall.duel_played_by(self, player: Name) -> Name fails Refusal {
 }
 
 pub fn Hall.leave(edit self, edit tx: Tx, who: Name) fails Refusal {
+  claim @keeps_games_of_others(old self, who)
+  claim if role_in(old @members, who) is some(:seated(host)) { @duels.get(host) is none }
+
   role = @role_of(who)
   if role is :in_lobby { fail Refusal.not_at_a_duel }
   @get_up(edit tx, who)
@@ -178,11 +260,13 @@ pub fn Hall.leave(edit self, edit tx: Tx, who: Name) fails Refusal {
 // Takes a member back to the lobby. Only a player's going disturbs anyone else.
 fn Hall.get_up(edit self, edit tx: Tx, who: Name) {
   claim role_in(@members, who) == :in_lobby
-  claim if role_in(old @members, who) is not some(:seated(_)) {
-    every host: Name {
-      if (old @duels).get(host) is some(before) {
-        @duels.get(host) is some(duel) and duel.chooser == before.chooser
-      }
+  claim every host: Name {
+    if role_in(old @members, who) != :seated(host) and (old @duels).get(host) is some(before) {
+      @duels.get(host) is some(duel)
+        and duel.chooser == before.chooser
+        and identical(duel.game, before.game)
+    } else {
+      @duels.get(host) is none
     }
   }
 
@@ -198,6 +282,9 @@ fn Hall.get_up(edit self, edit tx: Tx, who: Name) {
 
 // A player who leaves forfeits, if there's anyone to forfeit to.
 fn Hall.abandon(edit self, edit tx: Tx, who: Name, host: Name) {
+  claim @duels.get(host) is none and @keeps_other_duels(old self, host)
+  claim if role_in(old @members, who) == :seated(host) { role_in(@members, who) == :in_lobby }
+
   if @duels.at(host).players() is some(players) {
     @duels.at_to_edit(host).game.forfeit(players.seat_of(who))
     @show_change(edit tx, host)
@@ -209,12 +296,23 @@ fn Hall.abandon(edit self, edit tx: Tx, who: Name, host: Name) {
 
 fn Hall.announce(edit self, edit tx: Tx, host: Name, notice: Notice) {
   proved require not notice.is_verdict()
+  claim identical(@duels, old @duels)
 
   @tell_all(edit tx, @duels.at(host).everyone(), notice)
 }
 
 // Shows a duel to everyone at it, and closes it if its game is over.
 fn Hall.show_change(edit self, edit tx: Tx, host: Name) {
+  claim @keeps_other_duels(old self, host)
+  claim (old @duels).get(host) is some(before)
+    and if before.game.is_over() {
+      @duels.get(host) is none and every who: Name {
+        if before.seats(who) { role_in(@members, who) == :in_lobby }
+      }
+    } else {
+      @duels.get(host) is some(duel) and identical(duel, before)
+    }
+
   @announce(edit tx, host, @duels.at(host).view())
   if @duels.at(host).verdict() is some(verdict) {
     @tell_all(edit tx, @duels.at(host).spectators, verdict)
@@ -226,6 +324,7 @@ fn Hall.show_change(edit self, edit tx: Tx, host: Name) {
 
 // Sends everyone at a duel back to the lobby.
 fn Hall.close(edit self, edit tx: Tx, host: Name) {
+  claim @duels.get(host) is none and @keeps_other_duels(old self, host)
   claim every who: Name {
     if role_in(old @members, who) == :seated(host) { role_in(@members, who) == :in_lobby }
   }

@@ -64,6 +64,17 @@ fn read_command(edit connection: listener.Connection, who: Name) -> Command? {
 }
 
 fn carry_out(edit state: Hall, edit tx: Tx, who: Name, order: Command) {
+  claim state.follows(old state)
+  claim state.keeps_games_of_others(old state, who)
+  claim if order is :play(action) {
+    succeeds == (old state).allows(who, action)
+      and (fails or state.results_from(old state, who, action))
+  }
+
+  claim if order is not :play(_) | :leave {
+    every host: Name { state.keeps_game(old state, host) }
+  }
+
   match order {
     :help => state.tell(edit tx, who, :help)
     :duels => state.list_duels(edit tx, who)
