@@ -117,7 +117,7 @@ pub fn new() -> SharedState<Hall> { shared_state.new(Hall {}, Hall.visit_tables)
 // This wakes when the member's outbox gets a notice.
 pub fn doorbell(who: Name) -> tasks.Notify { notice_added.derive_from_text(who) }
 
-pub fn Hall.has_notices(self, who: Name) -> Bool { not @members.at(who).outbox.is_empty() }
+pub fn Hall.has_notices(self, who: Name) -> Bool { @members.at(who).has_notices() }
 
 pub fn Hall.take_notices(edit self, who: Name) -> List<Frozen<Notice>> {
   @members.at_to_edit(who).take_outbox()
@@ -130,6 +130,9 @@ fn Hall.tell_all(edit self, edit tx: Tx, names: [Name], notice: Notice) {
 
   claim identical(@duels, old @duels)
   claim every other: Name { role_in(@members, other) == role_in(old @members, other) }
+  claim every other: Name {
+    names.has(other) or identical(@members.get(other), (old @members).get(other))
+  }
 
   frozen = Frozen.of(notice)
   for who in names {
@@ -223,9 +226,7 @@ pub fn Hall.play(edit self, edit tx: Tx, who: Name, action: Action) fails Refusa
 
 pub fn Hall.look(edit self, edit tx: Tx, who: Name) fails Refusal {
   @tell(edit tx, who, @duel_attended_by(who).view())
-  if @role_of(who) is :watching(host) and @duels.at(host).verdict() is some(verdict) {
-    @tell(edit tx, who, verdict)
-  }
+  if @role_of(who) is :watching(host) { @tell_verdict(edit tx, [who], host) }
 }
 
 pub fn Hall.list_tears(edit self, edit tx: Tx, who: Name) fails Refusal {
@@ -314,12 +315,33 @@ fn Hall.show_change(edit self, edit tx: Tx, host: Name) {
     }
 
   @announce(edit tx, host, @duels.at(host).view())
-  if @duels.at(host).verdict() is some(verdict) {
-    @tell_all(edit tx, @duels.at(host).spectators, verdict)
+  @tell_verdict(edit tx, @duels.at(host).spectators, host)
+  @announce_review(edit tx, host)
+  if @duels.at(host).game.is_over() { @close(edit tx, host) }
+}
+
+// main.stet lets nothing else ask for a verdict. This returns nothing, can't fail, and changes only
+// what spectators are sent, so no other reply can depend on who should win.
+fn Hall.tell_verdict(edit self, edit tx: Tx, names: [Name], host: Name) fails nothing {
+  proved require every who in names { role_in(@members, who) == :watching(host) }
+  claim identical(self, Hall { ..old self, members: @members })
+  claim every who: Name {
+    if role_in(old @members, who) == :watching(host) {
+      role_in(@members, who) == :watching(host)
+    } else {
+      identical(@members.get(who), (old @members).get(who))
+    }
   }
 
+  if @duels.at(host).verdict() is some(verdict) { @tell_all(edit tx, names, verdict) }
+}
+
+// A review also says who should have won, so main.stet lets nothing else ask for one.
+fn Hall.announce_review(edit self, edit tx: Tx, host: Name) fails nothing {
+  claim identical(@duels, old @duels)
+  claim (old @duels).get(host) is some(duel) and (duel.game.is_over() or identical(self, old self))
+
   if @duels.at(host).review() is some(review) { @announce(edit tx, host, review) }
-  if @duels.at(host).game.is_over() { @close(edit tx, host) }
 }
 
 // Sends everyone at a duel back to the lobby.

@@ -9,13 +9,20 @@ import server/listener
 import ./duel
 import ./grundy
 import ./hall { Shared }
+import ./member
 import ./review
 import ./talk
 import ./verdict
 
-// Who should win is worked out only for a verdict or a review, so no other notice can give it away.
+// Who should win is worked out only for two functions, whose claims say that they change nothing
+// for a player until the game is over. So no other notice can give it away.
 claim never uses grundy.Values.new except [verdict.of, review.of]
 claim never uses verdict.of except [duel.Duel.verdict]
+claim never uses duel.Duel.verdict except [hall.Hall.tell_verdict]
+claim never uses review.of except [hall.Hall.announce_review]
+
+// Nor can a command find it out by reading a spectator's outbox.
+claim never uses member.Member.take_outbox except [talk.send_notices]
 
 data Options is cli.Cli {
   listen: net.Address,  // where players connect

@@ -9,7 +9,7 @@ pub type Role = in_lobby | seated(host: Name) | watching(host: Name)
 // to it, so it never holds more than one duel's notices.
 pub type Member {
   pub readonly role: Role = :in_lobby,
-  pub readonly outbox: List<Frozen<Notice>> = [],
+  outbox: List<Frozen<Notice>> = [],  // This is private, since it may hold a verdict.
 }
   // Whatever a seated player is about to be sent, it isn't a verdict.
   claim if @role is :seated(_) { not @outbox.any(notice => notice is :verdict(_, _)) }
@@ -27,6 +27,8 @@ pub fn Member.move_to(edit self, role: Role) {
   if role is :seated(_) { @outbox.retain(notice => not notice.is_verdict()) }
   @role = role
 }
+
+pub fn Member.has_notices(self) -> Bool { not @outbox.is_empty() }
 
 pub fn Member.take_outbox(edit self) -> List<Frozen<Notice>> { replace(edit @outbox, []) }
 
