@@ -1,4 +1,5 @@
 // A game, and the people at it.
+import ./board { runs_left_to_right, Tear }
 import ./game { Game }
 import ./name { Name }
 import ./notice { Notice, Players, Scene }
@@ -11,6 +12,29 @@ pub data Duel { drafter: Name, chooser: Name? = none, spectators: List<Name> = [
 pub fn Duel.players(self) -> Players? { Players { drafter: @drafter, chooser: try @chooser } }
 
 pub spec fn Duel.seats(self, who: Name) -> Bool { @drafter == who or @chooser == who }
+
+spec fn Duel.is_between(self, players: Players) -> Bool {
+  players.drafter == @drafter and players.chooser == @chooser
+}
+
+// Whether a notice is true of this duel as it stands. Every kind is listed, so that whoever adds
+// one has to say what it may hold.
+pub spec fn Duel.may_tell(self, notice: Notice) -> Bool {
+  match notice {
+    :waiting(host, board) => host == @drafter and @chooser is none and identical(board, @game.board)
+    :scene(scene) => @is_between(scene.players)
+      and identical(scene.board, @game.board)
+      and identical(scene.treaty, @game.treaty)
+      and scene.phase == @game.phase
+    :tears(tears) => runs_left_to_right(tears)
+      and every tear: Tear { tears.has(tear) == @game.board.is_legal(@game.treaty, tear) }
+    :verdict(players, told) => @is_between(players) and identical(some(told), verdict.of(@game))
+    :review(players, told) => @is_between(players) and identical(some(told), review.of(@game))
+    :began(players) | :played(players, _, _) => @is_between(players)
+    :called_off(host) | :watching(host) => host == @drafter
+    :greeting | :help | :refused(_) | :duels(_, _) | :in_lobby => true
+  }
+}
 
 pub fn Duel.everyone(self) -> List<Name> {
   var names: List<Name> = [@drafter]

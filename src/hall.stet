@@ -103,6 +103,17 @@ pub spec fn Hall.results_from(self, earlier: Hall, who: Name, action: Action) ->
     }
 }
 
+// Whatever describes a game is only for those who are at it, and has to be true of it.
+spec fn Hall.may_tell(self, who: Name, notice: Notice) -> Bool {
+  match role_in(@members, who) {
+    some(:seated(host)) =>
+      @duels.get(host) is some(duel) and duel.may_tell(notice) and notice is not :verdict(_, _)
+    some(:watching(host)) => @duels.get(host) is some(duel) and duel.may_tell(notice)
+    some(:in_lobby) | none =>
+      notice is not :waiting(_, _) | :scene(_) | :tears(_) | :verdict(_, _) | :review(_, _)
+  }
+}
+
 spec fn role_in(members: Table<Name, Member>, who: Name) -> Role? {
   if members.get(who) is some(member) { member.role } else { none }
 }
@@ -124,10 +135,7 @@ pub fn Hall.take_notices(edit self, who: Name) -> List<Frozen<Notice>> {
 }
 
 fn Hall.tell_all(edit self, edit tx: Tx, names: [Name], notice: Notice) {
-  proved require if notice.is_verdict() {
-    every who in names { role_in(@members, who) is some(:watching(_)) }
-  }
-
+  proved require every who in names { @may_tell(who, notice) }
   claim identical(@duels, old @duels)
   claim every other: Name { role_in(@members, other) == role_in(old @members, other) }
   claim every other: Name {
@@ -142,7 +150,7 @@ fn Hall.tell_all(edit self, edit tx: Tx, names: [Name], notice: Notice) {
 }
 
 pub fn Hall.tell(edit self, edit tx: Tx, who: Name, notice: Notice) {
-  proved require if notice.is_verdict() { role_in(@members, who) is some(:watching(_)) }
+  proved require @may_tell(who, notice)
 
   @tell_all(edit tx, [who], notice)
 }
@@ -296,6 +304,7 @@ fn Hall.abandon(edit self, edit tx: Tx, who: Name, host: Name) {
 }
 
 fn Hall.announce(edit self, edit tx: Tx, host: Name, notice: Notice) {
+  proved require if @duels.get(host) is some(duel) { duel.may_tell(notice) }
   proved require not notice.is_verdict()
   claim identical(@duels, old @duels)
 

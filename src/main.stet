@@ -24,6 +24,9 @@ claim never uses review.of except [hall.Hall.announce_review]
 // Nor can a command find it out by reading a spectator's outbox.
 claim never uses member.Member.take_outbox except [talk.send_notices]
 
+// Every notice goes through the function that requires it to be true of its reader's duel.
+claim never uses member.Member.tell except [hall.Hall.tell_all]
+
 data Options is cli.Cli {
   listen: net.Address,  // where players connect
 }
