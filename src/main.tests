@@ -344,3 +344,23 @@ test "a line that's never finished ends the connection" with scenarios {
     expect receive("ann") == "Sorry: that took too long. Goodbye.\n"
   })
 }
+
+test "a verdict and a review say which way the choice should go" with scenarios {
+  with_server(() => {
+    // Two equal chains are lost by whoever starts, since the other player can copy every tear.
+    (deal, right, wrong) = each(("2 2", "second", "first"), ("2 1", "first", "second"))
+    seat_players(deal)
+    sign_in(["cat"])
+    _ = say("ann", "draft end 1 2")
+    expect say("cat", "watch ann").contains("Verdict: bob should win, by going {right}.\n")
+
+    choice = each(right, wrong)
+    expect say("bob", "{choice}\nleave").contains(
+      if choice == right {
+        "No turning points: bob chose well and never slipped.\n"
+      } else {
+        "The choice: bob went {wrong}, but going {right} would have won.\n"
+      }
+    )
+  })
+}

@@ -34,6 +34,9 @@ fn find_slips(values: Values, moves: [Move]) -> List<Slip> {
     if gave_away_win(values, move) { result.any(slip => slip.at == at) }
   }
 
+  // Each is told once, in the order of play.
+  claim every i in 1..result.size { result[i - 1].at < result[i].at }
+
   var slips = List<Slip>()
   for at, move in moves {
     if better_tear(values, move) is some(better) { slips.push(Slip { at, move, better }) }
@@ -59,6 +62,11 @@ pub fn of(game: Game) -> Review? {
     identical(review.slips, find_slips(Values(game.treaty), game.moves))
       and (review.better_starter is none)
         == ((game.starter == :chooser) == Values(game.treaty).is_winning(game.opening))
+  }
+
+  // The starter that it suggests isn't the one that was chosen, and would have won for the chooser.
+  claim if result is some(review) and review.better_starter is some(better) {
+    game.starter != better and (better is :chooser) == Values(game.treaty).is_winning(game.opening)
   }
 
   if not game.is_over() { return none }
