@@ -1,6 +1,8 @@
 // These tests run the real main on a simulated network and clock.
+import random
 import tasks
 import server/scenarios { checkpoint, close, send_sigterm, wait, write_bytes }
+import ./plain_hall { PlainHall, people }
 
 fn with_server(scenario: fn()) {
   scenarios.run(main, settings: ["--listen", "127.0.0.1:8090"], scenario)
@@ -362,5 +364,33 @@ test "a verdict and a review say which way the choice should go" with scenarios 
         "The choice: bob went {wrong}, but going {right} would have won.\n"
       }
     )
+  })
+}
+
+test "each connection is sent just what a plain hall would send it" (seed: u64) with scenarios {
+  with_server(() => {
+    var rng = random.new(seed), plain = PlainHall()
+    for who in people {
+      sign_in([who])
+      plain.enter(who)
+      _ = plain.read(who)
+    }
+
+    for _ in 0..80 {
+      who = people[rng.below(people.size)]
+      if rng.below(30) == 0 {
+        close(who)
+        plain.exit(who)
+        plain.enter(who)
+        _ = receive(who)
+        expect say(who, who) == plain.read(who)
+      } else {
+        line = plain.make_up_line(edit rng, who)
+        plain.hear(who, line)
+        expect say(who, line) == plain.read(who)
+      }
+
+      for other in people { expect receive(other) == plain.read(other) }
+    }
   })
 }

@@ -1,4 +1,5 @@
 import random
+import ./plain_hall { PlainHall }
 
 const people: List<Name> = ["ann", "bob", "cat", "dan"]
 
@@ -97,4 +98,60 @@ test "a duel has room for 1,000 spectators" with Shared = hall.new() {
   expect not obeys("cat", "watch ann") and obeys("cat", "look")  // cat is still watching bob.
   expect obeys("fan-0", "watch ann")
   expect obeys("fan-0", "leave") and obeys("cat", "watch ann")
+}
+
+// Has a crowd type into both halls, and returns all that was read. People read late here.
+fn compare_with_plain_hall(seed: u64, steps: Int) -> Text {
+  var rng = random.new(seed), plain = PlainHall(), seen = ""
+  for who in people {
+    enter(who)
+    plain.enter(who)
+  }
+
+  for _ in 0..steps {
+    who = people[rng.below(people.size)]
+    line = plain.make_up_line(edit rng, who)
+    plain.hear(who, line)
+    order = command.parse(line) else panic("the line isn't blank")
+    shared_state.change(
+      Shared,
+      (state, tx) => carry_out(edit state, edit tx, who, order),
+    ) catch Refusal(refusal) {
+      shared_state.change(Shared, (state, tx) => state.tell(edit tx, who, :refused(refusal)))
+    }
+
+    reader = people[rng.below(people.size)]
+    notices = shared_state.change(Shared, (state, _) => state.take_notices(reader))
+    text = notices.map(notice => words.of(notice.value, reader)).join("")
+    expect text == plain.read(reader)
+    seen.add(text)
+  }
+
+  seen
+}
+
+test "everyone reads just what a plain hall would tell them" (seed: u64) with Shared = hall.new() {
+  _ = compare_with_plain_hall(seed, 300)
+}
+
+test "the plain hall's crowd reads every kind of finding" with Shared = hall.new() {
+  seen = compare_with_plain_hall(1, 5000)
+  for finding in [
+    "by going first.",
+    "by going second.",
+    "should win, by tearing",
+    "should win, whatever",
+    "went first, but going second",
+    "went second, but going first",
+    "Move 1,",
+    "Move 5,",
+    "No turning points",
+    "No tear is left",
+    "wins by forfeit",
+    "Legal tears",
+  ] {
+    expect seen.contains(finding)
+  }
+
+  expect seen.lines().any(line => line.contains("Chain values") and line.words().count() > 8)
 }
