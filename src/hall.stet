@@ -49,6 +49,13 @@ pub type Hall {
     every host: Name { @keeps_game(old self, host) }
   }
 
+  // A name is held until its own connection gives it up, so no second one can read its outbox.
+  claim every method except [exit] {
+    every who: Name {
+      if (old @members).has(who) { @members.has(who) }
+    }
+  }
+
 // Whether every duel that's still here has gone on from where it was. A seat never changes hands,
 // so nobody who has watched a verdict can take one.
 pub spec fn Hall.follows(self, earlier: Hall) -> Bool {
@@ -131,6 +138,10 @@ pub fn doorbell(who: Name) -> tasks.Notify { notice_added.derive_from_text(who) 
 pub fn Hall.has_notices(self, who: Name) -> Bool { @members.at(who).has_notices() }
 
 pub fn Hall.take_notices(edit self, who: Name) -> List<Frozen<Notice>> {
+  claim if role_in(old @members, who) is some(:seated(_)) {
+    not result.any(notice => notice is :verdict(_, _))
+  }
+
   @members.at_to_edit(who).take_outbox()
 }
 
@@ -159,6 +170,8 @@ fn Hall.role_of(self, who: Name) -> Role { @members.at(who).role }
 
 // Returns false if the name is taken.
 pub fn Hall.enter(edit self, edit tx: Tx, who: Name) -> Bool {
+  claim result == not (old @members).has(who) and @members.has(who)
+
   if @members.has(who) { return false }
   @members.put(who, Member())
   @tell(edit tx, who, :greeting)
@@ -167,6 +180,10 @@ pub fn Hall.enter(edit self, edit tx: Tx, who: Name) -> Bool {
 }
 
 pub fn Hall.exit(edit self, edit tx: Tx, who: Name) {
+  claim every other: Name {
+    if (old @members).has(other) { @members.has(other) == (other != who) }
+  }
+
   claim @keeps_games_of_others(old self, who)
   claim if role_in(old @members, who) is some(:seated(host)) { @duels.get(host) is none }
 

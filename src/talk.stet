@@ -28,6 +28,15 @@ fn exit(who: Name) {
 }
 
 pub fn handle_connection(edit connection: listener.Connection) {
+  // A connection acts and reads only under the name that it was granted.
+  claim before carry_out(who: sender) {
+    any sign_in returned some(granted) { sender == granted.who }
+  }
+
+  claim before send_notices(who: reader) {
+    any sign_in returned some(granted) { reader == granted.who }
+  }
+
   visit = sign_in(edit connection) else return
   who = visit.who
   connection.idle_timeout = forever  // People think, and watch. TCP keepalive drops a dead peer.
@@ -45,6 +54,8 @@ pub fn handle_connection(edit connection: listener.Connection) {
 }
 
 fn send_notices(edit connection: listener.Connection, who: Name) {
+  claim before Hall.take_notices(who: owner) { owner == who }
+
   notices = shared_state.change(Shared, (state, _) => state.take_notices(who))
   connection.send(notices.map(notice => words.of(notice.value, who)).join(""))
 }
@@ -94,6 +105,8 @@ fn random_deal() -> Deal { List.filled_by(3, _ => 4 + Random.below(8)) }
 
 // A line that isn't a name closes the connection, since the client may speak some other protocol.
 fn sign_in(edit connection: listener.Connection) -> Visit? {
+  claim if succeeds and result is some(visit) { Hall.enter(who: visit.who) returned true }
+
   connection.send("Welcome to Paper Doll Treaty. What's your name?\n")
   loop {
     connection.mark_idle()
