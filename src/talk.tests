@@ -155,3 +155,10 @@ test "the plain hall's crowd reads every kind of finding" with Shared = hall.new
 
   expect seen.lines().any(line => line.contains("Chain values") and line.words().count() > 8)
 }
+
+test "a plain `host` deals three chains of 4 to 11" {
+  deals = List.filled_by(200, _ => random_deal())
+  expect deals.all(deal => deal.size == 3)
+  expect Set.of(deals.flat_map(deal => deal.map(size => Int(size))))
+    == Set.of([4, 5, 6, 7, 8, 9, 10, 11])
+}

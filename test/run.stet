@@ -34,6 +34,24 @@ fn Client.say(edit self, line: Str, wanted: Str) -> Text {
   @read_until(wanted)
 }
 
+// Under the widest treaty the game is Nim, so a chain is worth its size.
+fn chain_sizes(torn: [Int]) -> List<Int> {
+  var sizes = List<Int>(), size = 0
+  for doll in 1..=180 {
+    if not torn.has(doll) { size += 1 }
+    if size > 0 and (torn.has(doll) or doll % 20 == 0) { sizes.push(replace(edit size, 0)) }
+  }
+
+  sizes
+}
+
+fn xor(sizes: [Int]) -> Int {
+  var total = 0
+  for size in sizes { total ^= size }
+
+  total
+}
+
 fn play_longest_game(port: net.Port) {
   var ann = Client(port, "ann"), bob = Client(port, "bob")
   var players_saw = ann.say("host{" 20".repeat(9)}", "join ann")
@@ -52,15 +70,31 @@ fn play_longest_game(port: net.Port) {
   if bob.say("tears", "Legal tears").count(",") != 9 * 210 - 1 { panic("some tears aren't listed") }
 
   // Tearing the even dolls first leaves as many chains as there can be.
+  var torn = List<Int>(), slips = 0
   for move in 0..180 {
+    sizes_before = chain_sizes(torn)
+    listed = sizes_before.map(size => "{size}").join(" ")
+    values = "  Chain values: {listed} (xor {xor(sizes_before)}).\n"
     doll = if move < 90 { 2 * move + 2 } else { 2 * (move - 90) + 1 }
     edit player = if move % 2 == 0 { bob } else { ann }
     players_saw += player.say("tear {doll}", "tears {doll}.")
     for edit fan in crowd {
-      if fan.read_until("tears {doll}.").count("Verdict") != (if move == 0 { 2 } else { 1 }) {
+      seen = fan.read_until("tears {doll}.")
+      if seen.count("Verdict") != (if move == 0 { 2 } else { 1 }) {
         panic("a spectator missed a verdict")
       }
+
+      if not seen.contains(values) { panic("a spectator read the wrong chain values") }
+
+      // Here 89 single dolls are left, and tearing any of them wins.
+      if move == 91
+          and seen.lines().first_where(line => line.starts_with("Verdict"))?.count(" or ") != 88 {
+        panic("some winning tears aren't listed")
+      }
     }
+
+    torn.push(doll)
+    if xor(sizes_before) != 0 and xor(chain_sizes(torn)) != 0 { slips += 1 }
   }
 
   if players_saw.contains("Verdict") { panic("a player was sent a verdict") }
@@ -68,6 +102,8 @@ fn play_longest_game(port: net.Port) {
   if not ending.contains("ann wins!") or not ending.contains("Turning points:") {
     panic("the game ended wrongly")
   }
+
+  if ending.count("  Move ") != slips { panic("the review has the wrong number of slips") }
 
   for edit fan in crowd { _ = fan.say("host", "Waiting for someone") }
   if bob.say("duels", "and {crowd_size - 50} more").count("is waiting") != 50 {
