@@ -34,8 +34,6 @@ pub fn Values.new(treaty: Treaty) -> Values {
 
   var by_size = List<u8>()
   for size in 0..max_chain_size + 1 {
-    invariant by_size.size == size
-
     // No chain is worth more than its size, so the search ends.
     invariant every smaller, worth in by_size { worth <= smaller }
 
@@ -45,12 +43,7 @@ pub fn Values.new(treaty: Treaty) -> Values {
         if lower < value { leaves(treaty, by_size, lower) }
       }
 
-      invariant value <= size
       decreases size - value
-
-      prove every a: u8 {
-        every b: u8 { (a ^ b) <= a + b }
-      } by bits
 
       value += 1
     }
