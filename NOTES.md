@@ -8,7 +8,7 @@
 ## Rules that must always hold
 1. A position is called winning exactly when some legal tear leaves the opponent a losing one.
 2. Dolls never rejoin once separated, and a torn doll never comes back.
-3. While I'm seated at a duel that hasn't ended, I'm never sent a spectators' verdict.
+3. While I'm seated at a duel that hasn't ended, I'm never sent a spectators' verdict, and nothing else that I'm sent depends on one.
 4. Only the drafter writes the treaty and only the chooser picks who starts. After that we take turns, and every tear is one that the treaty permits.
 5. Whoever makes the last tear wins, and nobody is left waiting for a tear that can't be made.
 6. My review blames me only for a win that I really gave away, and what it suggests would have kept it.
@@ -22,6 +22,7 @@
 - The treaty is drafted once both seats are taken, can't be changed, and has to permit at least one tear of the chains.
 - A tear takes neighboring dolls from one chain. One from the middle has to leave a doll on each side.
 - `tear 4 5 6` means `tear 4-6`. `tear 4 6` is refused, since it could mean two dolls or three.
+- `tears` and a verdict list tears from left to right. A review suggests the leftmost tear that would have won.
 - A seated player can't watch any duel, and isn't told who is watching. There's no chat, since it could carry a verdict.
 - A spectator who hosts, joins or watches something else stops watching. Sitting down drops any verdict that hadn't been sent yet.
 - A duel has room for 1,000 spectators. `duels` lists 50, those with a free seat first, and counts the rest.

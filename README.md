@@ -39,18 +39,40 @@ Here's a short game for three clients, named ann, bob and cat:
 
 ## What's proved
 
-- A position is called winning exactly when some legal tear leaves the opponent a losing one. That holds for every treaty and position, and a verdict's winning tears are exactly those tears.
-- Dolls never rejoin or come back. A tear parts only the dolls on its two sides.
-- No verdict is ever waiting to be sent to a seated player, of any duel. There's no review of a game until it's over, and chain values are worked out for nothing but verdicts and reviews.
-- Only the drafter's seat can draft, and only the chooser's can choose. The seats then take turns, and a tear is accepted exactly when it's legal and in turn.
-- Unless someone forfeits, a game goes on for just as long as a tear can be made, and the last tear wins it.
-- A review faults exactly the choice and the tears that gave away a win, and each tear that it suggests would have kept the win.
+The server first decides what to tell someone, as a *notice*, and then puts that into words. The proofs stop at the notice, and start from a command that has already been read. They trust the library that holds the shared state.
+
+**Who should win**
+- A position is called winning exactly when some legal tear leaves the opponent a losing one. That holds for every treaty and position.
+- `end`, `middle` and `whole` permit just the tears that the drafter is told they do.
+- A spectator's verdict is of the game that they're watching, as it stood when the verdict was given. Its winning tears are exactly those that leave a loss, and it has every chain's value, in order.
+- A review faults exactly the choice and the tears that gave away a win, and what it suggests would have kept the win. The moves that it judges are those that led from the first chains to the last.
+
+**Dolls**
+- A duel starts with the chains that were dealt, and a tear parts only the dolls on its two sides.
+- Dolls never rejoin or come back, whatever command anyone gives and whoever connects or leaves. Nor is a treaty, a choice or a move ever undone.
+
+**Verdicts stay with spectators**
+- No verdict is ever waiting to be sent to a seated player, of any duel, and nobody is given a review of a game that isn't over.
+- Until a game is over, chain values reach nothing but its spectators' notices, which no command can read. So no other reply or refusal can depend on them.
+- The board and treaty that a player is shown are the game's own, and `tears` gives exactly the legal tears, from left to right.
+- There's no verdict until both seats are taken, and a seat never changes hands.
+- This says nothing of how long a reply takes, or of a player who watches from a second connection (see NOTES.md).
+
+**Taking turns**
+- A connection gives commands and collects notices only under the name that it was granted, and nobody else is granted that name while it's held.
+- A draft, a choice or a tear is accepted exactly when its sender has the seat whose turn it is, and the rules allow it. The seat that was chosen tears first, and then they alternate.
+- Only a player's own move or departure changes or ends their game.
+- Unless someone forfeits, a game goes on for just as long as a tear can be made, and the last tear wins it. The duel closes after that tear, or when a player leaves.
 
 ## What's only tested
 
-- Which tears `end`, `middle` and `whole` make legal, which the proofs take as given. Tests compare the results with published values for Kayles, Dawson's Kayles and Nim, and with a search of every game on small chains.
-- Reading commands, laying out the first chains, the wording and the pictures.
-- That a command acts for the sender's own seat, and that each person's notices reach their own connection.
-- Races, disconnections, slow readers and shutdown. A script plays the largest game through the built server, before 200 spectators.
+- Reading commands, the wording and the pictures, and so that the words say what the notice does.
+- That each notice is sent when it's due, and that no extra notice or choice of refusal carries a hint that was worked out some other way than by chain values.
+- Who may join or watch, the list of duels, who wins a forfeit, and that a refused command changes nothing.
+- Races, disconnections, slow readers and shutdown.
 
-Overflow and lookups are checked at run time. If such a check failed, it would undo that command and end that one connection.
+For the first three, a random crowd types into both the server and a plain version of it that searches every game, and every word that they read has to match. Those games have at most 11 dolls. A script plays the largest game through the built server, before 200 spectators, and checks its chain values and how many slips its review has. Chain values are also compared with the published ones for Kayles, Dawson's Kayles and Nim.
+
+## What's checked at run time
+
+Overflow, lookups and each `require` are checked at run time, where the compiler can't rule a failure out. If such a check failed, it would undo that command and end that one connection.
