@@ -86,6 +86,13 @@ fn carry_out(edit state: Hall, edit tx: Tx, who: Name, order: Command) {
     every host: Name { state.keeps_game(old state, host) }
   }
 
+  // These pass on Hall's own claims about the first chains, and about closing a leaver's duel.
+  claim before Hall.host(deal: dealt) {
+    order is :host(asked) and (asked is none or asked == dealt)
+  }
+
+  claim if order is :leave { Hall.leave(who: who) called }
+
   match order {
     :help => state.tell(edit tx, who, :help)
     :duels => state.list_duels(edit tx, who)
