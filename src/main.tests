@@ -394,3 +394,21 @@ test "each connection is sent just what a plain hall would send it" (seed: u64) 
     }
   })
 }
+
+test "a player who quits gets their review, as one who leaves does" with scenarios {
+  with_server(() => {
+    seat_players("3 2")
+    _ = say("ann", "draft end 1 2 middle 1 2")
+    _ = say("bob", "first\ntear 2")
+    reply = write_bytes("bob", "quit\n", 1s)
+    expect reply.is_closed()
+    expect reply.bytes().utf8_lossy().lines() == [
+      "bob leaves, so ann wins by forfeit.",
+      "",
+      "Turning points:",
+      "  Move 1, at [1-3] [4-5]: bob tore 2, but 1 would have won.",
+      "You're back in the lobby.",
+      "Goodbye.",
+    ]
+  })
+}
