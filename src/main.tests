@@ -379,8 +379,9 @@ test "each connection is sent just what a plain hall would send it" (seed: u64) 
     for _ in 0..80 {
       who = people[rng.below(people.size)]
       if rng.below(30) == 0 {
-        close(who)
         plain.exit(who)
+        if rng.below(2) == 0 { expect say(who, "quit") == "{plain.read(who)}Goodbye.\n" }
+        close(who)
         plain.enter(who)
         _ = receive(who)
         expect say(who, who) == plain.read(who)

@@ -37,6 +37,11 @@ pub fn handle_connection(edit connection: listener.Connection) {
     any sign_in returned some(granted) { reader == granted.who }
   }
 
+  // Nobody who asks to go is left with notices that their last command brought.
+  claim if succeeds {
+    after carry_out returned _ { send_notices returned _ }
+  }
+
   visit = sign_in(edit connection) else return
   who = visit.who
   connection.idle_timeout = forever  // People think, and watch. TCP keepalive drops a dead peer.
