@@ -45,7 +45,7 @@ pub type Hall {
 
   // No command takes a duel backward, and only a player's own move or departure changes a game.
   claim every pub method { @follows(old self) }
-  claim every pub method except [play, leave, exit] {
+  claim every pub method except [play, leave, get_up, exit] {
     every host: Name { @keeps_game(old self, host) }
   }
 
@@ -284,7 +284,7 @@ pub fn Hall.leave(edit self, edit tx: Tx, who: Name) fails Refusal {
 }
 
 // Takes a member back to the lobby. Only a player's going disturbs anyone else.
-fn Hall.get_up(edit self, edit tx: Tx, who: Name) {
+pub fn Hall.get_up(edit self, edit tx: Tx, who: Name) {
   claim role_in(@members, who) == :in_lobby
   claim every host: Name {
     if role_in(old @members, who) != :seated(host) and (old @duels).get(host) is some(before) {

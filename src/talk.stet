@@ -51,11 +51,14 @@ pub fn handle_connection(edit connection: listener.Connection) {
     {
       order = read_command(edit connection, who) else continue
       shared_state.change(Shared, (state, tx) => carry_out(edit state, edit tx, who, order))
-      if order is :quit { return connection.send("Goodbye.\n") }
+      if order is :quit { break }
     } catch Refusal(refusal) {
       shared_state.change(Shared, (state, tx) => state.tell(edit tx, who, :refused(refusal)))
     }
   }
+
+  send_notices(edit connection, who)
+  connection.send("Goodbye.\n")
 }
 
 fn send_notices(edit connection: listener.Connection, who: Name) {
@@ -87,7 +90,7 @@ fn carry_out(edit state: Hall, edit tx: Tx, who: Name, order: Command) {
       and (fails or state.results_from(old state, who, action))
   }
 
-  claim if order is not :play(_) | :leave {
+  claim if order is not :play(_) | :leave | :quit {
     every host: Name { state.keeps_game(old state, host) }
   }
 
@@ -97,6 +100,7 @@ fn carry_out(edit state: Hall, edit tx: Tx, who: Name, order: Command) {
   }
 
   claim if order is :leave { Hall.leave(who: who) called }
+  claim if order is :quit { Hall.get_up(who: who) called }
 
   match order {
     :help => state.tell(edit tx, who, :help)
@@ -108,7 +112,7 @@ fn carry_out(edit state: Hall, edit tx: Tx, who: Name, order: Command) {
     :look => state.look(edit tx, who)
     :tears => state.list_tears(edit tx, who)
     :leave => state.leave(edit tx, who)
-    :quit => {}  // Closing the connection does the rest.
+    :quit => state.get_up(edit tx, who)
   }
 }
 
