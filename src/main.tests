@@ -413,3 +413,23 @@ test "a player who quits gets their review, as one who leaves does" with scenari
     ]
   })
 }
+
+// Runs `meanwhile` once a shutdown has begun, and returns when the server has exited. Someone's
+// unfinished line keeps it going for a few seconds.
+fn shut_down(meanwhile: fn()) {
+  sign_in(["slow"])
+  _ = send("slow", "lo")
+  _ = tasks.all(send_sigterm, () => {
+    _ = tasks.sleep(100ms)
+    meanwhile()
+  })
+}
+
+test "a shutdown that lets one player go first isn't a forfeit" with scenarios {
+  with_server(() => {
+    seat_players("3 4")
+    _ = send("ann", "lo")
+    shut_down(() => { _ = say("bob", "look") })
+    expect receive("ann") == "The server is shutting down. Goodbye.\n"
+  })
+}
