@@ -1,8 +1,10 @@
 // These tests run the real main on a simulated network and clock.
-import random
+import random { Rng }
 import tasks
 import server/scenarios { checkpoint, close, send_sigterm, wait, write_bytes }
 import ./plain_hall { PlainHall, people }
+
+const shutting_down = "The server is shutting down. Goodbye.\n"
 
 fn with_server(scenario: fn()) {
   scenarios.run(main, settings: ["--listen", "127.0.0.1:8090"], scenario)
@@ -78,7 +80,7 @@ test "a shutdown doesn't wait for an idle client" with scenarios {
     expect since.exit_codes() == [0]
     elapsed_ms = checkpoint().at - since.at
     expect elapsed_ms < 1000
-    expect receive("ann") == "The server is shutting down. Goodbye.\n"
+    expect receive("ann") == shutting_down
   })
 }
 
@@ -147,9 +149,7 @@ test "a shutdown isn't announced as a forfeit" with scenarios {
   with_server(() => {
     seat_players("3 4")
     simulate(only: [], send_sigterm)
-    for who in ["ann", "bob"] {
-      expect receive(who) == "The server is shutting down. Goodbye.\n"
-    }
+    for who in ["ann", "bob"] { expect receive(who) == shutting_down }
   })
 }
 
@@ -367,32 +367,40 @@ test "a verdict and a review say which way the choice should go" with scenarios 
   })
 }
 
+// Has a crowd do anything, and checks every word that they read. Returns the hall that they made.
+fn run_crowd(edit rng: Rng, steps: Int) -> PlainHall {
+  var plain = PlainHall()
+  for who in people {
+    sign_in([who])
+    plain.enter(who)
+    _ = plain.read(who)
+  }
+
+  for _ in 0..steps {
+    who = people[rng.below(people.size)]
+    if rng.below(30) == 0 {
+      plain.exit(who)
+      if rng.below(2) == 0 { expect say(who, "quit") == "{plain.read(who)}Goodbye.\n" }
+      close(who)
+      plain.enter(who)
+      _ = receive(who)
+      expect say(who, who) == plain.read(who)
+    } else {
+      line = plain.make_up_line(edit rng, who)
+      plain.hear(who, line)
+      expect say(who, line) == plain.read(who)
+    }
+
+    for other in people { expect receive(other) == plain.read(other) }
+  }
+
+  plain
+}
+
 test "each connection is sent just what a plain hall would send it" (seed: u64) with scenarios {
   with_server(() => {
-    var rng = random.new(seed), plain = PlainHall()
-    for who in people {
-      sign_in([who])
-      plain.enter(who)
-      _ = plain.read(who)
-    }
-
-    for _ in 0..80 {
-      who = people[rng.below(people.size)]
-      if rng.below(30) == 0 {
-        plain.exit(who)
-        if rng.below(2) == 0 { expect say(who, "quit") == "{plain.read(who)}Goodbye.\n" }
-        close(who)
-        plain.enter(who)
-        _ = receive(who)
-        expect say(who, who) == plain.read(who)
-      } else {
-        line = plain.make_up_line(edit rng, who)
-        plain.hear(who, line)
-        expect say(who, line) == plain.read(who)
-      }
-
-      for other in people { expect receive(other) == plain.read(other) }
-    }
+    var rng = random.new(seed)
+    _ = run_crowd(edit rng, 80)
   })
 }
 
@@ -430,6 +438,25 @@ test "a shutdown that lets one player go first isn't a forfeit" with scenarios {
     seat_players("3 4")
     _ = send("ann", "lo")
     shut_down(() => { _ = say("bob", "look") })
-    expect receive("ann") == "The server is shutting down. Goodbye.\n"
+    expect receive("ann") == shutting_down
+  })
+}
+
+test "a shutdown adds only its goodbye to what a plain hall would send" (seed: u64) with scenarios {
+  with_server(() => {
+    var rng = random.new(seed)
+    var plain = run_crowd(edit rng, 20), typing = people
+    rng.shuffle(edit typing)
+    var last_words = List<(Text, Text, Text)>()
+    for who in typing {
+      expect send(who, " ") == ""
+      line = plain.make_up_line(edit rng, who)
+      plain.hear(who, line)
+      last_words.push((who, line, plain.read(who)))
+    }
+
+    shut_down(() => {
+      for (who, line, due) in last_words { expect say(who, line) == due + shutting_down }
+    })
   })
 }
