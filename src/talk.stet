@@ -24,6 +24,7 @@ pub const options: listener.Options = listener.Options {
 unique type Visit { who: Name } cleanup exit(who)
 
 fn exit(who: Name) {
+  if listener.is_draining() { return }  // The server ended this connection, so it's no forfeit.
   shared_state.change(Shared, (state, tx) => state.exit(edit tx, who))
 }
 
