@@ -460,3 +460,21 @@ test "a shutdown adds only its goodbye to what a plain hall would send" (seed: u
     })
   })
 }
+
+test "everyone hears of a last tear that's made during a shutdown" with scenarios {
+  with_server(() => {
+    seat_players("3")
+    _ = say("ann", "draft end 3")
+    _ = say("bob", "first")
+    _ = receive("ann")
+    shut_down(() => { expect say("bob", "tear 1-3").contains("bob wins!") })
+    expect receive("ann").lines() == [
+      "bob tears 1-3.",
+      "No tear is left, so bob wins!",
+      "",
+      "No turning points: bob chose well and never slipped.",
+      "You're back in the lobby.",
+      "The server is shutting down. Goodbye.",
+    ]
+  })
+}
