@@ -478,3 +478,18 @@ test "everyone hears of a last tear that's made during a shutdown" with scenario
     ]
   })
 }
+
+test "those who are idle in a shutdown are sent what a plain hall would send" (seed: u64)
+    with scenarios {
+  with_server(() => {
+    var rng = random.new(seed)
+    var plain = run_crowd(edit rng, 20)
+    mover = people[rng.below(people.size)]
+    line = plain.make_up_line(edit rng, mover)
+    shut_down(() => { expect say(mover, line).ends_with(shutting_down) })
+    plain.hear(mover, line)
+    for who in people {
+      if who != mover { expect receive(who) == plain.read(who) + shutting_down }
+    }
+  })
+}
