@@ -75,9 +75,19 @@ fn read_command(edit connection: listener.Connection, who: Name) -> Command? {
     max_line_size,
     hall.doorbell(who),
     () => shared_state.read(Shared, state => state.has_notices(who)),
-  ) catch :too_long {
-    connection.skip_line()
-    fail Refusal.line_too_long
+  ) catch reason {
+    if reason is :too_long {
+      connection.skip_line()
+      fail Refusal.line_too_long
+    }
+
+    // A shutdown ends the wait even if there are notices to send.
+    if reason is :draining {
+      send_notices(edit connection, who)
+      connection.mark_idle()
+    }
+
+    fail reason
   })
 
   command.parse(line.utf8_lossy())
