@@ -493,3 +493,17 @@ test "those who are idle in a shutdown are sent what a plain hall would send" (s
     }
   })
 }
+
+test "a spectator can't pass a verdict to a player through the list of duels" with scenarios {
+  with_server(() => {
+    seat_players("5 4")
+    sign_in(["cat"])
+    _ = say("ann", "draft end 2 middle 1")
+    _ = say("bob", "first")
+    expect say("cat", "watch ann").contains("Verdict: bob should win, by tearing 3.")
+    _ = say("cat", "quit")
+    sign_in(["bob-wins-by-tear-3"])
+    _ = say("bob-wins-by-tear-3", "host")
+    expect say("bob", "duels") == "Sorry: you're seated at a duel. Finish it, or leave.\n"
+  })
+}
