@@ -36,6 +36,21 @@ pub spec fn Duel.may_tell(self, notice: Notice) -> Bool {
   }
 }
 
+// Whether a notice names nobody but this duel's players. A name is the only text that someone can
+// choose, so anyone else's could spell out a verdict.
+pub spec fn Duel.names_only_players(self, notice: Notice) -> Bool {
+  match notice {
+    :duels(listed, _) => every duel in listed {
+      duel.drafter == @drafter and duel.chooser == @chooser
+    }
+    :waiting(host, _) | :called_off(host) | :watching(host) => host == @drafter
+    :scene(scene) => @is_between(scene.players)
+    :began(players) | :played(players, _, _) | :verdict(players, _) | :review(players, _) =>
+      @is_between(players)
+    :greeting | :help | :refused(_) | :tears(_) | :in_lobby => true
+  }
+}
+
 pub fn Duel.everyone(self) -> List<Name> {
   var names: List<Name> = [@drafter]
   if @chooser is some(chooser) { names.push(chooser) }

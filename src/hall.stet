@@ -113,8 +113,10 @@ pub spec fn Hall.results_from(self, earlier: Hall, who: Name, action: Action) ->
 // Whatever describes a game is only for those who are at it, and has to be true of it.
 spec fn Hall.may_tell(self, who: Name, notice: Notice) -> Bool {
   match role_in(@members, who) {
-    some(:seated(host)) =>
-      @duels.get(host) is some(duel) and duel.may_tell(notice) and notice is not :verdict(_, _)
+    some(:seated(host)) => @duels.get(host) is some(duel)
+      and duel.may_tell(notice)
+      and notice is not :verdict(_, _)
+      and (duel.chooser is none or duel.names_only_players(notice))
     some(:watching(host)) => @duels.get(host) is some(duel) and duel.may_tell(notice)
     some(:in_lobby) | none =>
       notice is not :waiting(_, _) | :scene(_) | :tears(_) | :verdict(_, _) | :review(_, _)
@@ -321,7 +323,10 @@ fn Hall.abandon(edit self, edit tx: Tx, who: Name, host: Name) {
 }
 
 fn Hall.announce(edit self, edit tx: Tx, host: Name, notice: Notice) {
-  proved require if @duels.get(host) is some(duel) { duel.may_tell(notice) }
+  proved require if @duels.get(host) is some(duel) {
+    duel.may_tell(notice) and duel.names_only_players(notice)
+  }
+
   proved require not notice.is_verdict()
   claim identical(@duels, old @duels)
 
