@@ -23,7 +23,7 @@
 - A tear takes neighboring dolls from one chain. One from the middle has to leave a doll on each side.
 - `tear 4 5 6` means `tear 4-6`. `tear 4 6` is refused, since it could mean two dolls or three.
 - `tears` and a verdict list tears from left to right. A review suggests the leftmost tear that would have won.
-- A seated player can't watch any duel, and isn't told who is watching. There's no chat, since it could carry a verdict.
+- A seated player can't watch any duel, and isn't told who is watching. Once they have an opponent, `duels` is refused too. There's no chat either, since that or a name could carry a verdict.
 - A spectator who hosts, joins or watches something else stops watching. Sitting down drops any verdict that hadn't been sent yet.
 - A duel has room for 1,000 spectators. `duels` lists 50, those with a free seat first, and counts the rest.
 - When a game ends, its players and spectators get the review once and go back to the lobby. A forfeited game is reviewed too, if the starter had been chosen.

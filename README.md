@@ -15,7 +15,7 @@ Connect with any line-by-line client, such as `nc 127.0.0.1 9000`, and type a na
 
 | Command | What it does |
 |-|-|
-| `duels` | Lists the duels |
+| `duels` | Lists the duels, unless you're in a game |
 | `host`, `host 5 7 9` | Starts a duel, on random chains or on chains of these sizes. You'll draft |
 | `join ann` | Sits down against ann. You'll choose who starts |
 | `watch ann` | Watches ann's duel, with verdicts |

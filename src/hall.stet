@@ -177,7 +177,7 @@ pub fn Hall.enter(edit self, edit tx: Tx, who: Name) -> Bool {
   if @members.has(who) { return false }
   @members.put(who, Member())
   @tell(edit tx, who, :greeting)
-  @list_duels(edit tx, who)
+  @tell(edit tx, who, @listing())
   true
 }
 
@@ -194,13 +194,24 @@ pub fn Hall.exit(edit self, edit tx: Tx, who: Name) {
   @members.remove(who)
 }
 
+// A player who has an opponent isn't told, since a host's name could carry a hint.
+pub fn Hall.list_duels(edit self, edit tx: Tx, who: Name) fails Refusal {
+  if @role_of(who) is :seated(host) and @duels.at(host).chooser is not none {
+    fail Refusal.already_seated
+  }
+
+  @tell(edit tx, who, @listing())
+}
+
 // Duels with a free seat come first.
-pub fn Hall.list_duels(edit self, edit tx: Tx, who: Name) {
+fn Hall.listing(self) -> Notice {
+  claim result is :duels(_, _)
+
   var all = List<Listed>()
   @duels.each((_, duel) => all.push(Listed { drafter: duel.drafter, chooser: duel.chooser }))
   all.sort_by(duel => (duel.chooser is not none, duel.drafter[..]))
   listed = all.first_items(max_listed)
-  @tell(edit tx, who, :duels(listed, all.size - listed.size))
+  :duels(listed, all.size - listed.size)
 }
 
 pub fn Hall.host(edit self, edit tx: Tx, who: Name, deal: Deal) fails Refusal {

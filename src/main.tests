@@ -242,7 +242,7 @@ test "a spectator gets a verdict after every step, and the players get none" wit
       players_saw += say(who, "look\ntears\nduels\nwatch ann\nwatch bob")
     }
 
-    expect players_saw.count("Sorry: you're seated at a duel.") == 4
+    expect players_saw.count("Sorry: you're seated at a duel.") == 6
     expect not players_saw.contains("Verdict") and not players_saw.contains("values")
   })
 }

@@ -92,14 +92,19 @@ fn PlainHall.listing(self) -> Text {
 
 fn number(word: Str) -> Int { word.to_int() else panic("the line was made up here") }
 
+fn seated() -> Refused {
+  Refused { why: "you're seated at a duel. Finish it, or leave." }
+}
+
 fn PlainHall.obey(edit self, who: Str, line: Str) {
   words = line.words().list()
-  if words[0] is "host" | "join" | "watch" and @played_by(who) is not none {
-    fail Refused { why: "you're seated at a duel. Finish it, or leave." }
-  }
+  if words[0] is "host" | "join" | "watch" and @played_by(who) is not none { fail seated() }
 
   match words {
-    ["duels"] => @tell(who, @listing())
+    ["duels"] => {
+      if @played_by(who) is some(at) and @duels[at].chooser is not none { fail seated() }
+      @tell(who, @listing())
+    }
     ["host", ..] => {
       @sit_down(who)
       @duels.push(PlainDuel(who, words[1..].map(word => number(word))))
