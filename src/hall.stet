@@ -140,6 +140,12 @@ pub fn doorbell(who: Name) -> tasks.Notify { notice_added.derive_from_text(who) 
 pub fn Hall.has_notices(self, who: Name) -> Bool { @members.at(who).has_notices() }
 
 pub fn Hall.take_notices(edit self, who: Name) -> List<Frozen<Notice>> {
+  claim (old @members).get(who) is some(member) and identical(result, member.unsent())
+  claim @members.get(who) is some(member) and member.unsent().is_empty()
+  claim every other: Name {
+    other == who or identical(@members.get(other), (old @members).get(other))
+  }
+
   claim if role_in(old @members, who) is some(:seated(_)) {
     not result.any(notice => notice is :verdict(_, _))
   }

@@ -23,6 +23,7 @@ claim never uses review.of except [hall.Hall.announce_review]
 
 // Nor can a command find it out by reading a spectator's outbox.
 claim never uses member.Member.take_outbox except [talk.send_notices]
+claim never uses member.Member.has_notices except [talk.read_command]
 
 // Every notice goes through the function that requires it to be true of its reader's duel.
 claim never uses member.Member.tell except [hall.Hall.tell_all]

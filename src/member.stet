@@ -28,6 +28,8 @@ pub fn Member.move_to(edit self, role: Role) {
   @role = role
 }
 
+pub spec fn Member.unsent(self) -> List<Frozen<Notice>> { @outbox }
+
 pub fn Member.has_notices(self) -> Bool { not @outbox.is_empty() }
 
 pub fn Member.take_outbox(edit self) -> List<Frozen<Notice>> { replace(edit @outbox, []) }
