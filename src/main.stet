@@ -25,6 +25,10 @@ claim never uses review.of except [hall.Hall.announce_review]
 claim never uses member.Member.take_outbox except [talk.send_notices]
 claim never uses member.Member.has_notices except [talk.read_command]
 
+// Only a command, or the end of a connection, moves anyone or plays for them.
+claim never uses hall.Hall.play except [talk.carry_out]
+claim never uses member.Member.move_to except [talk.carry_out, talk.exit]
+
 // Every notice goes through the function that requires it to be true of its reader's duel.
 claim never uses member.Member.tell except [hall.Hall.tell_all]
 

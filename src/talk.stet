@@ -105,6 +105,12 @@ fn carry_out(edit state: Hall, edit tx: Tx, who: Name, order: Command) {
     every host: Name { state.keeps_game(old state, host) }
   }
 
+  // A command moves nobody from place to place but its sender, unless it closes their duel.
+  claim before Hall.host(who: mover) { mover == who }
+  claim before Hall.join(who: mover) { mover == who }
+  claim before Hall.watch(who: mover) { mover == who }
+  claim before Hall.get_up(who: mover) { mover == who }
+
   // These pass on Hall's own claims about the first chains, and about closing a leaver's duel.
   claim before Hall.host(deal: dealt) {
     order is :host(asked) and (asked is none or asked == dealt)
@@ -133,6 +139,9 @@ fn random_deal() -> Deal { List.filled_by(3, _ => 4 + Random.below(8)) }
 // A line that isn't a name closes the connection, since the client may speak some other protocol.
 fn sign_in(edit connection: listener.Connection) -> Visit? {
   claim if succeeds and result is some(visit) { Hall.enter(who: visit.who) returned true }
+
+  // Asking for a name that's taken doesn't cost its holder their name or their game.
+  claim if succeeds { Hall.exit never called }
 
   connection.send("Welcome to Paper Doll Treaty. What's your name?\n")
   loop {
