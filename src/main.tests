@@ -447,12 +447,13 @@ test "a shutdown adds only its goodbye to what a plain hall would send" (seed: u
     var rng = random.new(seed)
     var plain = run_crowd(edit rng, 20), typing = people
     rng.shuffle(edit typing)
-    var last_words = List<(Text, Text, Text)>()
+    var last_words = List<(Text, Text, Text)>(), sent = Map<Text, Text>()
     for who in typing {
       expect send(who, " ") == ""
       line = plain.make_up_line(edit rng, who)
       plain.hear(who, line)
-      last_words.push((who, line, plain.read(who)))
+      for other in people { sent.get_or_insert(other, "").add(plain.read(other)) }
+      last_words.push((who, line, sent[who]))
     }
 
     shut_down(() => {
