@@ -52,14 +52,16 @@ The server first decides what to tell someone, as a *notice*, and then puts that
 - Dolls never rejoin or come back, whatever command anyone gives and whoever connects or leaves. Nor is a treaty, a choice or a move ever undone.
 
 **Verdicts stay with spectators**
-- No verdict is ever waiting to be sent to a seated player, of any duel, and nobody is given a review of a game that isn't over.
+- No verdict, of any duel, is ever among a seated player's waiting notices, and nobody is given a review of a game that isn't over.
 - Until a game is over, chain values reach nothing but its spectators' notices, which no command can read. So no other reply or refusal can depend on them.
 - The board and treaty that a player is shown are the game's own, and `tears` gives exactly the legal tears, from left to right.
+- A player who has an opponent is told no name but the two players', so nobody can pass them a verdict as a name.
 - There's no verdict until both seats are taken, and a seat never changes hands.
 - This says nothing of how long a reply takes, or of a player who watches from a second connection (see NOTES.md).
 
 **Taking turns**
-- A connection gives commands and collects notices only under the name that it was granted, and nobody else is granted that name while it's held.
+- A connection hosts, joins, watches, plays, leaves and collects notices only under the name that it was granted, and nobody else is granted that name while it's held.
+- A member collects all of their own notices and nobody else's, and does so once more after `quit`.
 - A draft, a choice or a tear is accepted exactly when its sender has the seat whose turn it is, and the rules allow it. The seat that was chosen tears first, and then they alternate.
 - Only a player's own move or departure changes or ends their game.
 - Unless someone forfeits, a game goes on for just as long as a tear can be made, and the last tear wins it. The duel closes after that tear, or when a player leaves.
@@ -68,10 +70,10 @@ The server first decides what to tell someone, as a *notice*, and then puts that
 
 - Reading commands, the wording and the pictures, and so that the words say what the notice does.
 - That each notice is sent when it's due, and that no extra notice or choice of refusal carries a hint that was worked out some other way than by chain values.
-- Who may join or watch, the list of duels, who wins a forfeit, and that a refused command changes nothing.
-- Races, disconnections, slow readers and shutdown.
+- Who may join or watch, the list of duels, who wins a forfeit, that `look`, `tears`, `duels` and `help` answer the one who asked, and that a refused command changes nothing.
+- Races, slow readers, shutdown, and that a lost connection gives up its own name and seat.
 
-For the first three, a random crowd types into both the server and a plain version of it that searches every game, and every word that they read has to match. Those games have at most 11 dolls. A script plays the largest game through the built server, before 200 spectators, and checks its chain values and how many slips its review has. Chain values are also compared with the published ones for Kayles, Dawson's Kayles and Nim.
+For the first three, a random crowd types into both the server and a plain version of it that searches every game, and every word that they read has to match, during a shutdown too. Those games have at most 11 dolls. A script plays the largest game through the built server, before 200 spectators, and checks its chain values and how many slips its review has. Chain values are also compared with the published ones for Kayles, Dawson's Kayles and Nim.
 
 ## What's checked at run time
 
