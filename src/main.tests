@@ -508,3 +508,12 @@ test "a spectator can't pass a verdict to a player through the list of duels" wi
     expect say("bob", "duels") == "Sorry: you're seated at a duel. Finish it, or leave.\n"
   })
 }
+
+test "a player who is partway through an overlong line still hears the result" with scenarios {
+  with_server(() => {
+    seat_players("3 4")
+    expect send("ann", "x".repeat(600)) == ""
+    _ = say("bob", "leave")
+    expect receive("ann") == "bob leaves, so ann wins by forfeit.\nYou're back in the lobby.\n"
+  })
+}
