@@ -517,3 +517,41 @@ test "a player who is partway through an overlong line still hears the result" w
     expect receive("ann") == "bob leaves, so ann wins by forfeit.\nYou're back in the lobby.\n"
   })
 }
+
+type PieceSize = Int where 1 <= it <= 700
+
+test "however a line is split, it delays no notice and gets one answer" (
+  sizes: [PieceSize; 3],
+  ends_late: Bool,
+) with scenarios {
+  with_server(() => {
+    seat_players("3 2")
+    sign_in(["cat"])
+    _ = say("cat", "watch ann")
+    moves = [
+      ("ann", "draft end 1", "ann drafts"),
+      ("bob", "first", "bob chooses"),
+      ("bob", "tear 1", "bob tears"),
+    ]
+    for at, (who, line, news) in moves {
+      expect send("cat", " ".repeat(sizes[at])) == ""
+      wait(20s)
+      _ = say(who, line)
+      expect receive("cat").starts_with(news)
+    }
+
+    // Those notices don't add to the minute that an unfinished line may be silent for.
+    if ends_late {
+      wait(36s)
+      expect receive("cat") == ""
+      wait(2s)
+      expect receive("cat") == "Sorry: that took too long. Goodbye.\n"
+      return
+    }
+
+    is_too_long = sizes.sum() + "leave".size > 512
+    expect say("cat", "leave")
+      == if is_too_long { "Sorry: that line is too long.\n" } else { "You're back in the lobby.\n" }
+    expect say("cat", "duels").starts_with("Duels:")
+  })
+}
