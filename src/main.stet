@@ -23,7 +23,7 @@ claim never uses review.of except [hall.Hall.announce_review]
 
 // Nor can a command find it out by reading a spectator's outbox.
 claim never uses member.Member.take_outbox except [talk.send_notices]
-claim never uses member.Member.has_notices except [talk.read_command]
+claim never uses member.Member.has_notices except [talk.read_line]
 
 // Only a command, or the end of a connection, moves anyone or plays for them.
 claim never uses hall.Hall.play except [talk.carry_out]

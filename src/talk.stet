@@ -46,11 +46,14 @@ pub fn handle_connection(edit connection: listener.Connection) {
   visit = sign_in(edit connection) else return
   who = visit.who
   connection.idle_timeout = forever  // People think, and watch. TCP keepalive drops a dead peer.
+  var is_overlong = false
   loop {
     send_notices(edit connection, who)
     connection.mark_idle()
+    line = read_line(edit connection, who, edit is_overlong) else continue
     {
-      order = read_command(edit connection, who) else continue
+      if replace(edit is_overlong, false) { fail Refusal.line_too_long }
+      order = command.parse(line.utf8_lossy()) else continue
       shared_state.change(Shared, (state, tx) => carry_out(edit state, edit tx, who, order))
       if order is :quit { break }
     } catch Refusal(refusal) {
@@ -69,16 +72,19 @@ fn send_notices(edit connection: listener.Connection, who: Name) {
   connection.send(notices.map(notice => words.of(notice.value, who)).join(""))
 }
 
-// Returns none for a blank line, or as soon as there are notices to send.
-fn read_command(edit connection: listener.Connection, who: Name) -> Command? {
-  line = try (connection.read_line_or(
+// Returns none as soon as there are notices to send. An overlong line is dropped as it arrives, so
+// that it can't hold them back. That sets `is_overlong`, and only the end of the line is returned.
+fn read_line(edit connection: listener.Connection, who: Name, edit is_overlong: Bool) -> List<u8>? {
+  connection.read_line_or(
     max_line_size,
     hall.doorbell(who),
     () => shared_state.read(Shared, state => state.has_notices(who)),
   ) catch reason {
     if reason is :too_long {
-      connection.skip_line()
-      fail Refusal.line_too_long
+      // One byte stays, so that the listener still applies its limit on an unfinished line.
+      connection.skip(connection.buffered().find_or_end('\n') - 1)
+      is_overlong = true
+      return none
     }
 
     // A shutdown ends the wait even if there are notices to send.
@@ -88,9 +94,7 @@ fn read_command(edit connection: listener.Connection, who: Name) -> Command? {
     }
 
     fail reason
-  })
-
-  command.parse(line.utf8_lossy())
+  }
 }
 
 fn carry_out(edit state: Hall, edit tx: Tx, who: Name, order: Command) {
