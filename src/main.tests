@@ -555,3 +555,22 @@ test "however a line is split, it delays no notice and gets one answer" (
     expect say("cat", "duels").starts_with("Duels:")
   })
 }
+
+// Seats ann and bob before cat, has them draft and choose, and reads all that they've been sent.
+fn play_opening() {
+  seat_players("5 4")
+  sign_in(["cat"])
+  _ = say("cat", "watch ann")
+  _ = say("ann", "draft end 2 middle 1")
+  _ = say("bob", "first")
+  for who in ["ann", "cat"] { _ = receive(who) }
+}
+
+test "a losing player can't win by never moving" with scenarios {
+  with_server(() => {
+    play_opening()
+    _ = say("bob", "tear 3")
+    wait(330s)
+    expect receive("bob").starts_with("ann runs out of time, so bob wins by forfeit.\n")
+  })
+}
