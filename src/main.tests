@@ -1,7 +1,9 @@
 // These tests run the real main on a simulated network and clock.
 import random { Rng }
 import tasks
-import server/scenarios { checkpoint, close, send_sigterm, wait, write_bytes }
+import server/scenarios {
+  Checkpoint, checkpoint, close, send_sigterm, wait, write_bytes, write_bytes_until,
+}
 import ./plain_hall { PlainHall, people }
 
 const shutting_down = "The server is shutting down. Goodbye.\n"
@@ -572,5 +574,66 @@ test "a losing player can't win by never moving" with scenarios {
     _ = say("bob", "tear 3")
     wait(330s)
     expect receive("bob").starts_with("ann runs out of time, so bob wins by forfeit.\n")
+  })
+}
+
+fn since(start: Checkpoint) -> Duration { Duration.from_ms(checkpoint().at - start.at) }
+
+// Returns all that arrives on a connection until this long after `start`.
+fn receive_until(connection: Str, start: Checkpoint, time: Duration) -> Text {
+  write_bytes_until(connection, "", time - since(start), _ => false).bytes().utf8_lossy()
+}
+
+// What may go on while a duel waits, none of which is a move.
+table Stall | text: Str {
+  looking   | "look\ntears\nhelp\n"
+  refused   | "tear 10\ndraft whole 9\ndance\nhost\n"
+  blank     | "\n"
+  half_line | "tear 1"
+}
+
+type MoveCount = Int where 0 <= it <= 4
+type Pause = Int where 0 <= it <= 170
+
+test "a duel waits one whole turn for a move, whatever else goes on" (
+  played: MoveCount,
+  pause: Pause,
+  stalls: [(Stall, Bool); 3],
+) with scenarios {
+  with_server(() => {
+    sign_in(["ann", "bob", "cat", "dan"])
+    _ = say("ann", "host 5 4")
+    _ = say("cat", "watch ann")
+    moves = [
+      ("bob", "join ann"),
+      ("ann", "draft end 2 middle 1"),
+      ("bob", "first"),
+      ("bob", "tear 3"),
+      ("ann", "tear 1-2"),
+      ("bob", "tear 4-5"),
+    ]
+    var start = checkpoint()
+    for (who, line) in moves[..played + 1] {
+      wait(Duration.from_seconds(pause))
+      start = checkpoint()
+      expect not say(who, line).contains("Sorry")
+    }
+
+    // This starts late, so that no one-minute limit ends the wait first. The slow player reads
+    // nothing, and a flood of lines brings them more than their connection holds.
+    slow = moves[played + 1].0
+    other = if slow == "ann" { "bob" } else { "ann" }
+    wait(130s)
+    for (stall, is_flood) in stalls {
+      _ = write_bytes(slow, stall.text.repeat(if is_flood { 150 } else { 1 }), 0s)
+      _ = say("dan", "watch ann\nlook\nleave")
+      wait(10s)
+    }
+
+    for who in [other, "cat"] { _ = receive(who) }
+    expect receive_until(other, start, 179.9s) == ""
+    result = "{slow} runs out of time, so {other} wins by forfeit.\n"
+    expect receive_until(other, start, 181s).starts_with(result)
+    expect write_bytes("cat", "", 100ms).bytes().starts_with(result)
   })
 }
