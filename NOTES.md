@@ -4,7 +4,6 @@
 - **Can a player watch their own game under a second name?** Today they can. The spec has no accounts, so a person is a connection. Refusing spectators at a player's address would shut out friends who share a network, and wouldn't stop anyone who has a phone.
 - **May the time that a reply takes hint at the verdict?** Today it can. A winning verdict lists its tears, so it takes longer to send. In a large game before 200 spectators, a player's move and next command took about 7 ms from a winning position and 4 ms from a losing one. With no spectators there was no clear difference. Hiding it would mean holding every reply to a fixed beat, and a player who can measure it could as easily work out the verdict from the board.
 - **Does "two from an end" allow taking a chain of just two?** Today it does.
-- **Should a turn have a clock?** Today it has none, so the only way out of a stalled duel is to leave it, which forfeits. A player who is losing can therefore win by never moving. A clock would make them forfeit, but would also hurry people who want to think.
 - **Should idle people make room when the server is full?** Today they keep their places, so enough silent, named connections shut out every newcomer. One Internet address may hold half of the places, and one on a private network all of them. The alternative is to drop those who have long been idle in the lobby.
 
 ## Rules that must always hold
@@ -14,13 +13,16 @@
 4. Only the drafter writes the treaty and only the chooser picks who starts. After that we take turns, and every tear is one that the treaty permits.
 5. Whoever makes the last tear wins, and nobody is left waiting for a tear that can't be made.
 6. My review blames me only for a win that I really gave away, and what it suggests would have kept it.
+7. I lose on time only when my duel has waited a whole turn for me, and never by the clock of an earlier turn or duel.
+8. My opponent can't keep me waiting much longer than a turn, whatever they send or leave unread.
 
 ## Other rules
 - A name is 1 to 20 letters, digits, `-` or `_`, and is held until its connection ends. Names and commands ignore case.
 - A first line that isn't a name closes the connection, and so does a minute of silence before one. After that, a mistyped command or a line over 512 bytes is just refused.
 - Someone with a name may be silent for ever. They're dropped after a minute of silence partway through a line, or of not reading what they're sent.
+- Clocks are looked at ten times a second. A move counts until its turn has been called out of time, and is refused after that.
 - A lost connection forfeits, and there's no resuming a game.
-- A shutdown forfeits nothing. Commands that have arrived are still carried out, and each person is sent what's waiting for them and then a goodbye.
+- A shutdown forfeits nothing, and once one has begun nobody runs out of time. Commands that have arrived are still carried out, and each person is sent what's waiting for them and then a goodbye.
 - A duel starts with 1 to 9 chains of 1 to 20 dolls. A plain `host` deals three chains of 4 to 11.
 - The treaty is drafted once both seats are taken, can't be changed, and has to permit at least one tear of the chains.
 - A tear takes neighboring dolls from one chain. One from the middle has to leave a doll on each side.

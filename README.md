@@ -37,6 +37,10 @@ Here's a short game for three clients, named ann, bob and cat:
 | bob | `first` | bob should win, by tearing 3. |
 | bob | `tear 1-2` | ann should win, by tearing 3-4 or 4 or 4-5 or 6-7 or 7 or 8 or 8-9. |
 
+## Time limits
+
+The draft, the choice and each tear are a turn each. A turn has 180 seconds, or as many as `--turn SECONDS` gives, from 1 to 86400. Only an accepted move starts the next one, and unused time isn't carried over. A player who runs out of time forfeits, and stays connected. A host has no clock until someone joins.
+
 ## What's proved
 
 The server first decides what to tell someone, as a *notice*, and then puts that into words. The proofs stop at the notice, and start from a command that has already been read. They trust the library that holds the shared state.
@@ -63,8 +67,8 @@ The server first decides what to tell someone, as a *notice*, and then puts that
 - A connection hosts, joins, watches, plays, leaves and collects notices only under the name that it was granted, and nobody else is granted that name while it's held.
 - A member collects all of their own notices and nobody else's, and does so once more after `quit`.
 - A draft, a choice or a tear is accepted exactly when its sender has the seat whose turn it is, and the rules allow it. The seat that was chosen tears first, and then they alternate.
-- Only a player's own move or departure changes or ends their game.
-- Unless someone forfeits, a game goes on for just as long as a tear can be made, and the last tear wins it. The duel closes after that tear, or when a player leaves.
+- Only a player's own move or departure, or the clock, changes or ends their game.
+- Unless someone forfeits, a game goes on for just as long as a tear can be made, and the last tear wins it. The duel closes after that tear, or when a player leaves or runs out of time.
 
 ## What's only tested
 

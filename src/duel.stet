@@ -4,10 +4,20 @@ import ./game { Game }
 import ./name { Name }
 import ./notice { Notice, Players, Scene }
 import ./review
+import ./time_limits { Seconds }
 import ./verdict
 
-// There's no chooser until someone joins.
-pub data Duel { drafter: Name, chooser: Name? = none, spectators: List<Name> = [], game: Game }
+// The duel's wait for one draft, choice or tear.
+pub data Turn { began: MonotonicTime }
+
+// There's no chooser, and no turn, until someone joins.
+pub data Duel {
+  drafter: Name,
+  chooser: Name? = none,
+  spectators: List<Name> = [],
+  game: Game,
+  turn: Turn? = none,
+}
 
 pub fn Duel.players(self) -> Players? { Players { drafter: @drafter, chooser: try @chooser } }
 
@@ -30,7 +40,7 @@ pub spec fn Duel.may_tell(self, notice: Notice) -> Bool {
       and every tear: Tear { tears.has(tear) == @game.board.is_legal(@game.treaty, tear) }
     :verdict(players, told) => @is_between(players) and identical(some(told), verdict.of(@game))
     :review(players, told) => @is_between(players) and identical(some(told), review.of(@game))
-    :began(players) | :played(players, _, _) => @is_between(players)
+    :began(players, _) | :played(players, _, _) => @is_between(players)
     :called_off(host) | :watching(host) => host == @drafter
     :greeting | :help | :refused(_) | :duels(_, _) | :in_lobby => true
   }
@@ -45,7 +55,7 @@ pub spec fn Duel.names_only_players(self, notice: Notice) -> Bool {
     }
     :waiting(host, _) | :called_off(host) | :watching(host) => host == @drafter
     :scene(scene) => @is_between(scene.players)
-    :began(players) | :played(players, _, _) | :verdict(players, _) | :review(players, _) =>
+    :began(players, _) | :played(players, _, _) | :verdict(players, _) | :review(players, _) =>
       @is_between(players)
     :greeting | :help | :refused(_) | :tears(_) | :in_lobby => true
   }
@@ -66,3 +76,7 @@ pub fn Duel.view(self) -> Notice {
 pub fn Duel.verdict(self) -> Notice? { :verdict(try @players(), try verdict.of(@game)) }
 
 pub fn Duel.review(self) -> Notice? { :review(try @players(), try review.of(@game)) }
+
+pub fn Duel.is_overdue(self, length: Seconds, now: MonotonicTime) -> Bool {
+  @turn is some(turn) and now - turn.began >= Duration.from_seconds(length)
+}

@@ -15,6 +15,7 @@ pub type Phase =
   | tearing(turn: Seat)
   | won(winner: Seat)
   | forfeited(leaver: Seat)
+  | timed_out(loser: Seat)
 
 pub type Action = draft(Treaty) | choose(starter: Seat) | tear(Tear)
 
@@ -113,7 +114,7 @@ pub fn Game.new(deal: Deal) -> Game {
 pub fn Game.is_over(self) -> Bool {
   claim result == (@phase is not :drafting | :choosing | :tearing(_))
 
-  @phase is :won(_) | :forfeited(_)
+  @phase is :won(_) | :forfeited(_) | :timed_out(_)
 }
 
 pub fn Game.play(edit self, seat: Seat, action: Action) fails Refusal {
@@ -155,7 +156,7 @@ fn Game.choose(edit self, seat: Seat, starter: Seat) fails Refusal {
     :drafting => fail Refusal.no_treaty_yet
     :choosing => if seat is not :chooser { fail Refusal.not_your_turn }
     :tearing(_) => fail Refusal.starter_is_chosen
-    :won(_) | :forfeited(_) => fail Refusal.game_is_over
+    :won(_) | :forfeited(_) | :timed_out(_) => fail Refusal.game_is_over
   }
 
   @starter = starter
@@ -177,7 +178,7 @@ fn Game.tear(edit self, seat: Seat, tear: Tear) fails Refusal {
     :drafting => fail Refusal.no_treaty_yet
     :choosing => fail Refusal.no_starter_yet
     :tearing(turn) => if seat != turn { fail Refusal.not_your_turn }
-    :won(_) | :forfeited(_) => fail Refusal.game_is_over
+    :won(_) | :forfeited(_) | :timed_out(_) => fail Refusal.game_is_over
   }
 
   if not @board.is_legal(@treaty, tear) { fail why_illegal(@board, tear) }
@@ -199,4 +200,18 @@ pub fn Game.forfeit(edit self, seat: Seat) {
   claim identical(self, Game { ..old self, phase: :forfeited(seat) })
 
   @phase = :forfeited(seat)
+}
+
+// The seat whose draft, choice or tear the game is waiting for.
+pub fn Game.awaited(self) -> Seat? {
+  match @phase {
+    :drafting => :drafter
+    :choosing => :chooser
+    :tearing(turn) => turn
+    :won(_) | :forfeited(_) | :timed_out(_) => none
+  }
+}
+
+pub fn Game.time_out(edit self) {
+  @phase = :timed_out(@awaited() else panic("a game that's over has no clock"))
 }

@@ -3,12 +3,13 @@
 import shared_state { SharedState, Table, Tx, Visitor }
 import tasks
 import ./board { Deal }
-import ./duel { Duel }
+import ./duel { Duel, Turn }
 import ./game { Action, Game, can_tear }
 import ./member { Member, Role }
 import ./name { Name }
 import ./notice { Listed, Notice, Players }
 import ./refusal { Refusal }
+import ./time_limits { TimeLimits }
 
 const max_listed = 50
 
@@ -19,6 +20,7 @@ const notice_added = tasks.Notify.new()
 pub shared port Shared = SharedState<Hall>
 
 pub type Hall {
+  limits: TimeLimits,
   members: Table<Name, Member> = Table(),
   duels: Table<Name, Duel> = Table(),  // by host
 }
@@ -43,9 +45,10 @@ pub type Hall {
     }
   }
 
-  // No command takes a duel backward, and only a player's own move or departure changes a game.
+  // No command takes a duel backward, and only a player's own move, departure or clock changes a
+  // game.
   claim every pub method { @follows(old self) }
-  claim every pub method except [play, leave, get_up, exit] {
+  claim every pub method except [play, leave, get_up, exit, check_clock] {
     every host: Name { @keeps_game(old self, host) }
   }
 
@@ -132,7 +135,9 @@ fn Hall.visit_tables(edit self, edit visitor: Visitor) {
   @duels.visit(edit visitor)
 }
 
-pub fn new() -> SharedState<Hall> { shared_state.new(Hall {}, Hall.visit_tables) }
+pub fn new(limits: TimeLimits) -> SharedState<Hall> {
+  shared_state.new(Hall { limits }, Hall.visit_tables)
+}
 
 // This wakes when the member's outbox gets a notice.
 pub fn doorbell(who: Name) -> tasks.Notify { notice_added.derive_from_text(who) }
@@ -233,13 +238,14 @@ pub fn Hall.host(edit self, edit tx: Tx, who: Name, deal: Deal) fails Refusal {
   @show_change(edit tx, who)
 }
 
-pub fn Hall.join(edit self, edit tx: Tx, who: Name, host: Name) fails Refusal {
+pub fn Hall.join(edit self, edit tx: Tx, who: Name, host: Name, now: MonotonicTime) fails Refusal {
   if @role_of(who) is :seated(_) { fail Refusal.already_seated }
   if @duels.at(@duel_played_by(host)).chooser is not none { fail Refusal.seats_taken }
   @get_up(edit tx, who)
   @members.at_to_edit(who).move_to(:seated(host))
   @duels.at_to_edit(host).chooser = who
-  @announce(edit tx, host, :began(Players { drafter: host, chooser: who }))
+  @duels.at_to_edit(host).turn = Turn { began: now }
+  @announce(edit tx, host, :began(Players { drafter: host, chooser: who }, @limits.turn))
   @show_change(edit tx, host)
 }
 
@@ -255,7 +261,8 @@ pub fn Hall.watch(edit self, edit tx: Tx, who: Name, player: Name) fails Refusal
   @look(edit tx, who)
 }
 
-pub fn Hall.play(edit self, edit tx: Tx, who: Name, action: Action) fails Refusal {
+pub fn Hall.play(edit self, edit tx: Tx, who: Name, action: Action, now: MonotonicTime)
+    fails Refusal {
   claim @keeps_games_of_others(old self, who)
   claim succeeds == (old self).allows(who, action)
   claim if succeeds { @results_from(old self, who, action) }
@@ -264,8 +271,22 @@ pub fn Hall.play(edit self, edit tx: Tx, who: Name, action: Action) fails Refusa
   players = @duels.at(host).players() else fail Refusal.no_opponent_yet
   seat = players.seat_of(who)
   @duels.at_to_edit(host).game.play(seat, action)
+  @duels.at_to_edit(host).turn = Turn { began: now }
   @announce(edit tx, host, :played(players, seat, action))
   @show_change(edit tx, host)
+}
+
+// Returns the hosts of the duels that `check_clock` would change.
+pub fn Hall.duels_due(self, now: MonotonicTime) -> List<Name> {
+  @duels.keys_where((_, duel) => duel.is_overdue(@limits.turn, now))
+}
+
+// The duel may have moved on, or ended, since it was found to be due.
+pub fn Hall.check_clock(edit self, edit tx: Tx, host: Name, now: MonotonicTime) {
+  if @duels.get(host) is some(duel) and duel.is_overdue(@limits.turn, now) {
+    @duels.at_to_edit(host).game.time_out()
+    @show_change(edit tx, host)
+  }
 }
 
 pub fn Hall.look(edit self, edit tx: Tx, who: Name) fails Refusal {

@@ -1,4 +1,4 @@
-// server --listen HOST:PORT
+// server --listen HOST:PORT [--turn SECONDS]
 //
 // Paper Doll Treaty: a duel for two players and any spectators, played in lines of text over TCP.
 
@@ -12,6 +12,8 @@ import ./hall { Shared }
 import ./member
 import ./review
 import ./talk
+import ./time_limits { Seconds, TimeLimits }
+import ./timekeeper
 import ./verdict
 
 // Who should win is worked out only for two functions, whose claims say that they change nothing
@@ -25,21 +27,24 @@ claim never uses review.of except [hall.Hall.announce_review]
 claim never uses member.Member.take_outbox except [talk.send_notices]
 claim never uses member.Member.has_notices except [talk.read_line]
 
-// Only a command, or the end of a connection, moves anyone or plays for them.
+// Only a command, the end of a connection or a turn's clock moves anyone, and only a command plays.
 claim never uses hall.Hall.play except [talk.carry_out]
-claim never uses member.Member.move_to except [talk.carry_out, talk.exit]
+claim never uses member.Member.move_to except [talk.carry_out, talk.exit, hall.Hall.check_clock]
 
 // Every notice goes through the function that requires it to be true of its reader's duel.
 claim never uses member.Member.tell except [hall.Hall.tell_all]
 
-data Options is cli.Cli {
+data Options {
   listen: net.Address,  // where players connect
+  turn: Seconds = 180,  // how long a player has for each turn
 }
+
+Options is cli.Cli { turn as "--turn SECONDS" }
 
 // The exit code is 2 for a bad option, and 1 for any other failure.
 fn main() {
-  Options { listen: address } = cli.read<Options>("server")
-  with Shared = hall.new() {
+  Options { listen: address, turn } = cli.read<Options>("server")
+  with Shared = hall.new(TimeLimits { turn }) {
     has_listened = listener.serve(
       address.host,
       address.port,
@@ -47,6 +52,7 @@ fn main() {
       port => Console.line("listening on {address.line_with_port(port)}"),
       connection => talk.handle_connection(edit connection),
       talk.send_goodbye,
+      background: timekeeper.run,
     )
     if not has_listened { tasks.quit(1) }
   }

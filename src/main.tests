@@ -8,9 +8,11 @@ import ./plain_hall { PlainHall, people }
 
 const shutting_down = "The server is shutting down. Goodbye.\n"
 
-fn with_server(scenario: fn()) {
-  scenarios.run(main, settings: ["--listen", "127.0.0.1:8090"], scenario)
+fn with_options(options: Str, scenario: fn()) {
+  scenarios.run(main, settings: "--listen 127.0.0.1:8090 {options}".words().list(), scenario)
 }
+
+fn with_server(scenario: fn()) { with_options("", scenario) }
 
 // Sends text on the named connection, which stays open, and returns what arrives within a second.
 fn send(connection: Str, text: Str) -> Text {
@@ -93,6 +95,7 @@ test "a mistyped or overlong command doesn't cost a member their connection" wit
     expect say("ann", "x".repeat(5000)) == "Sorry: that line is too long.\n"
     expect say("ann", "") == ""
     expect say("ann", "help").contains("Whoever makes the last tear wins.")
+    expect say("ann", "help").contains("clock")
   })
 }
 
@@ -369,9 +372,12 @@ test "a verdict and a review say which way the choice should go" with scenarios 
   })
 }
 
+// A crowd's typing takes minutes. talk.tests has one whose clocks run out.
+const no_hurry = "--turn 86400"
+
 // Has a crowd do anything, and checks every word that they read. Returns the hall that they made.
 fn run_crowd(edit rng: Rng, steps: Int) -> PlainHall {
-  var plain = PlainHall()
+  var plain = PlainHall(86_400)
   for who in people {
     sign_in([who])
     plain.enter(who)
@@ -400,7 +406,7 @@ fn run_crowd(edit rng: Rng, steps: Int) -> PlainHall {
 }
 
 test "each connection is sent just what a plain hall would send it" (seed: u64) with scenarios {
-  with_server(() => {
+  with_options(no_hurry, () => {
     var rng = random.new(seed)
     _ = run_crowd(edit rng, 80)
   })
@@ -445,7 +451,7 @@ test "a shutdown that lets one player go first isn't a forfeit" with scenarios {
 }
 
 test "a shutdown adds only its goodbye to what a plain hall would send" (seed: u64) with scenarios {
-  with_server(() => {
+  with_options(no_hurry, () => {
     var rng = random.new(seed)
     var plain = run_crowd(edit rng, 20), typing = people
     rng.shuffle(edit typing)
@@ -484,7 +490,7 @@ test "everyone hears of a last tear that's made during a shutdown" with scenario
 
 test "those who are idle in a shutdown are sent what a plain hall would send" (seed: u64)
     with scenarios {
-  with_server(() => {
+  with_options(no_hurry, () => {
     var rng = random.new(seed)
     var plain = run_crowd(edit rng, 20)
     mover = people[rng.below(people.size)]
@@ -635,5 +641,124 @@ test "a duel waits one whole turn for a move, whatever else goes on" (
     result = "{slow} runs out of time, so {other} wins by forfeit.\n"
     expect receive_until(other, start, 181s).starts_with(result)
     expect write_bytes("cat", "", 100ms).bytes().starts_with(result)
+  })
+}
+
+const ann_is_late = "ann runs out of time, so bob wins by forfeit.\n"
+const in_lobby = "You're back in the lobby.\n"
+
+test "looking and being refused gain a player no time" with scenarios {
+  with_options("--turn 2", () => {
+    play_opening()
+    start = checkpoint()
+    _ = say("bob", "tear 3")
+    for half in 1..=3 {
+      _ = receive_until("ann", start, 500ms * half)
+      expect say("ann", "look\ntear 1").contains("Sorry: the treaty doesn't permit that tear.")
+    }
+
+    for who in ["ann", "bob", "cat"] {
+      expect not write_bytes(who, "", 10ms).bytes().contains("out of time")
+    }
+
+    ending = "{ann_is_late}\nNo turning points: bob chose well and never slipped.\n{in_lobby}"
+    expect receive_until("ann", start, 2.5s) == ending
+    for who in ["bob", "cat"] { expect receive(who) == ending }
+    expect since(start) < 3s
+    expect say("ann", "tear 1-2") == "Sorry: you aren't playing.\n"
+  })
+}
+
+test "a half-typed move gains a player no time" with scenarios {
+  with_options("--turn 2", () => {
+    play_opening()
+    start = checkpoint()
+    _ = say("bob", "tear 1-2")
+    _ = send("ann", "tear 4")
+    _ = receive("cat")
+    expect receive_until("bob", start, 1.9s) == ""
+    ending = "{ann_is_late}\nTurning points:\n"
+      + "  Move 1, at [1-5] [6-9]: bob tore 1-2, but 3 would have won.\n{in_lobby}"
+    for who in ["ann", "bob", "cat"] { expect receive(who) == ending }
+    expect since(start) < 3s
+  })
+}
+
+test "a lone host has no clock, and each turn has a new one" with scenarios {
+  with_options("--turn 2", () => {
+    sign_in(["ann", "bob"])
+    _ = say("ann", "host 3")
+    wait(4s)
+    began = "bob sits down against ann.\nEach turn has 2 seconds.\n"
+    expect say("bob", "join ann").starts_with(began) and receive("ann").starts_with(began)
+    var seen = ""
+    for (who, line) in [
+      ("ann", "draft end 1"),
+      ("bob", "first"),
+      ("bob", "tear 1"),
+      ("ann", "tear 2"),
+      ("bob", "tear 3"),
+    ] {
+      wait(1.2s)
+      seen = say(who, line)
+    }
+
+    wait(10s)
+    for text in [seen + receive("bob"), receive("ann")] {
+      expect text.contains("No tear is left, so bob wins!") and not text.contains("time")
+    }
+  })
+}
+
+test "the clock of an earlier duel doesn't end the next" with scenarios {
+  with_options("--turn 3", () => {
+    seat_players("3")
+    wait(2s)
+    _ = say("bob", "leave")
+    _ = say("ann", "host 3")
+    start = checkpoint()
+    _ = say("bob", "join ann")
+    _ = receive("ann")
+    expect receive_until("bob", start, 2.9s) == ""
+    for who in ["ann", "bob"] { expect receive(who) == ann_is_late + in_lobby }
+  })
+}
+
+type Lateness = Int where -20 <= it <= 120
+
+test "a move that races the clock has one outcome for everyone" (ms: Lateness) with scenarios {
+  with_options("--turn 2", () => {
+    play_opening()
+    start = checkpoint()
+    _ = say("bob", "tear 3")
+    wait(2s + Duration.from_ms(ms) - since(start))
+    seen = simulate(only: [], () => say("ann", "tear 1-2"))
+    has_counted = seen.contains("ann tears 1-2.")
+    expect has_counted != seen.contains("Sorry: you aren't playing.")
+    for text in [seen, receive("bob"), receive("cat")] {
+      expect text.contains("ann tears 1-2.") == has_counted
+      expect text.contains(ann_is_late) != has_counted
+    }
+  })
+}
+
+test "nobody runs out of time during a shutdown" with scenarios {
+  with_options("--turn 2", () => {
+    seat_players("3")
+    expect write_bytes("ann", "draft end", 100ms).bytes().is_empty()
+    shut_down(() => {
+      _ = tasks.sleep(2s)
+      expect say("ann", " 1").starts_with("ann drafts the treaty.")
+    })
+
+    expect not receive("bob").contains("forfeit")
+  })
+}
+
+test "a time limit is a whole number of seconds, from 1 to 86400" with scenarios {
+  scenarios.run(main, autostart: false, () => {
+    option = "--turn {each("0", "1.5", "86401", "-1", "soon", "2s")}"
+    ended = scenarios.run_command("--listen 127.0.0.1:8090 {option}")
+    expect ended.exit_code == 2 and ended.stdout == ""
   })
 }

@@ -4,6 +4,7 @@ import ./game { Action, Phase, Seat }
 import ./name { Name }
 import ./refusal { Refusal }
 import ./review { Review }
+import ./time_limits { Seconds }
 import ./treaty { Treaty }
 import ./verdict { Verdict }
 
@@ -31,7 +32,7 @@ pub type Notice =
   | refused(Refusal)
   | duels(listed: List<Listed>, unlisted: Int)
   | waiting(host: Name, board: Board)
-  | began(Players)
+  | began(players: Players, turn: Seconds)
   | called_off(host: Name)
   | played(players: Players, seat: Seat, action: Action)
   | scene(Scene)

@@ -11,6 +11,7 @@ pub data PlainDuel {
   treaty: List<(Text, Int)> = [],  // Each is a place and a size.
   turn: Text? = none,
   moves: Int = 0,
+  waited: Int = 0,  // the seconds since the guest sat down, or since the last move
   turning_points: Text = "",
   known_worths: Map<List<Int>, Int> = Map(),
 }
@@ -32,6 +33,10 @@ fn PlainDuel.guest(self) -> Text { @chooser else panic("both seats are taken") }
 
 pub fn PlainDuel.opponent(self, who: Str) -> Text {
   if who == @drafter { @guest() } else { @drafter }
+}
+
+pub fn PlainDuel.mover(self) -> Text {
+  if @treaty.is_empty() { @drafter } else { @turn else @guest() }
 }
 
 fn PlainDuel.outcomes(self, chains: [List<Int>]) -> List<Outcome> {

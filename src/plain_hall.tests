@@ -8,12 +8,13 @@ pub const people: List<Text> = ["ann", "bob", "cat", "dan"]
 data Unread { text: Text, is_verdict: Bool = false }
 
 pub type PlainHall {
+  turn_seconds: Int,
   duels: List<PlainDuel> = [],
   watched: Map<Text, Text> = Map(),  // the host whose duel each spectator is at
   unread: Map<Text, List<Unread>> = Map(),
 }
 
-pub fn PlainHall.new() -> PlainHall { PlainHall {} }
+pub fn PlainHall.new(turn_seconds: Int) -> PlainHall { PlainHall { turn_seconds } }
 
 pub fn PlainHall.enter(edit self, who: Str) {
   @unread[who] = []
@@ -30,6 +31,17 @@ pub fn PlainHall.read(edit self, who: Str) -> Text {
 
 pub fn PlainHall.hear(edit self, who: Str, line: Str) {
   @obey(who, line) catch Refused(refused) { @tell(who, "Sorry: {refused.why}\n") }
+}
+
+pub fn PlainHall.pass(edit self, seconds: Int) {
+  for at in reverse 0..@duels.size {
+    if @duels[at].chooser is none { continue }
+    @duels[at].waited += seconds
+    slow = @duels[at].mover()
+    if @duels[at].waited >= @turn_seconds {
+      @end(at, "{slow} runs out of time, so {@duels[at].opponent(slow)} wins by forfeit.")
+    }
+  }
 }
 
 fn PlainHall.tell(edit self, who: Str, text: Str) { @unread[who].push(Unread { text }) }
@@ -116,6 +128,10 @@ fn PlainHall.obey(edit self, who: Str, line: Str) {
       @sit_down(who)
       @duels[at].chooser = who
       @announce(at, "{who} sits down against {player}.\n")
+      @announce(
+        at,
+        "Each turn has {@turn_seconds} second{if @turn_seconds == 1 { "" } else { "s" }}.\n",
+      )
       @show_all(at)
     }
     ["watch", player] => {
@@ -165,6 +181,7 @@ fn PlainHall.play(edit self, who: Str, words: [Str]) {
     else => @duels[at].choose(who, words[0])
   }
 
+  @duels[at].waited = 0
   @announce(at, deed)
   if @duels[at].is_won() { @end(at, "No tear is left, so {who} wins!") } else { @show_all(at) }
 }

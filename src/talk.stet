@@ -54,7 +54,10 @@ pub fn handle_connection(edit connection: listener.Connection) {
     {
       if replace(edit is_overlong, false) { fail Refusal.line_too_long }
       order = command.parse(line.utf8_lossy()) else continue
-      shared_state.change(Shared, (state, tx) => carry_out(edit state, edit tx, who, order))
+      shared_state.change(
+        Shared,
+        (state, tx) => carry_out(edit state, edit tx, who, order, Clock.monotonic()),
+      )
       if order is :quit { break }
     } catch Refusal(refusal) {
       shared_state.change(Shared, (state, tx) => state.tell(edit tx, who, :refused(refusal)))
@@ -97,7 +100,7 @@ fn read_line(edit connection: listener.Connection, who: Name, edit is_overlong: 
   }
 }
 
-fn carry_out(edit state: Hall, edit tx: Tx, who: Name, order: Command) {
+fn carry_out(edit state: Hall, edit tx: Tx, who: Name, order: Command, now: MonotonicTime) {
   claim state.follows(old state)
   claim state.keeps_games_of_others(old state, who)
   claim if order is :play(action) {
@@ -127,9 +130,9 @@ fn carry_out(edit state: Hall, edit tx: Tx, who: Name, order: Command) {
     :help => state.tell(edit tx, who, :help)
     :duels => state.list_duels(edit tx, who)
     :host(deal) => state.host(edit tx, who, deal else random_deal())
-    :join(host) => state.join(edit tx, who, host)
+    :join(host) => state.join(edit tx, who, host, now)
     :watch(player) => state.watch(edit tx, who, player)
-    :play(action) => state.play(edit tx, who, action)
+    :play(action) => state.play(edit tx, who, action, now)
     :look => state.look(edit tx, who)
     :tears => state.list_tears(edit tx, who)
     :leave => state.leave(edit tx, who)

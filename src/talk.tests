@@ -1,5 +1,8 @@
 import random
 import ./plain_hall { PlainHall }
+import ./time_limits { TimeLimits }
+
+const usual_limits = TimeLimits { turn: 180 }
 
 const people: List<Name> = ["ann", "bob", "cat", "dan"]
 
@@ -32,7 +35,10 @@ const lines: List<Text> = [
 fn obeys(who: Name, line: Str) -> Bool {
   {
     order = command.parse(line) else panic("the line isn't blank")
-    shared_state.change(Shared, (state, tx) => carry_out(edit state, edit tx, who, order))
+    shared_state.change(
+      Shared,
+      (state, tx) => carry_out(edit state, edit tx, who, order, Clock.monotonic()),
+    )
     true
   } catch _ {
     false
@@ -78,16 +84,17 @@ fn run_crowd(seed: u64) -> (Int, Int) {
   (verdicts, wins)
 }
 
-test "only those who last asked to watch read a verdict" (seed: u64) with Shared = hall.new() {
+test "only those who last asked to watch read a verdict" (seed: u64)
+    with Shared = hall.new(usual_limits) {
   _ = run_crowd(seed)
 }
 
-test "the crowd gets as far as verdicts and wins" with Shared = hall.new() {
+test "the crowd gets as far as verdicts and wins" with Shared = hall.new(usual_limits) {
   (verdicts, wins) = run_crowd(1)
   expect verdicts > 0 and wins > 0
 }
 
-test "a duel has room for 1,000 spectators" with Shared = hall.new() {
+test "a duel has room for 1,000 spectators" with Shared = hall.new(usual_limits) {
   for who in people { enter(who) }
   expect obeys("ann", "host") and obeys("bob", "host") and obeys("cat", "watch bob")
   for i in 0..1000 {
@@ -100,22 +107,37 @@ test "a duel has room for 1,000 spectators" with Shared = hall.new() {
   expect obeys("fan-0", "leave") and obeys("cat", "watch ann")
 }
 
+fn check_clocks(now: MonotonicTime) {
+  for host in shared_state.read(Shared, state => state.duels_due(now)) {
+    shared_state.change(Shared, (state, tx) => state.check_clock(edit tx, host, now))
+  }
+}
+
 // Has a crowd type into both halls, and returns all that was read. People read late here.
-fn compare_with_plain_hall(seed: u64, steps: Int) -> Text {
-  var rng = random.new(seed), plain = PlainHall(), seen = ""
+fn compare_with_plain_hall(seed: u64, steps: Int, limits: TimeLimits) -> Text {
+  with Shared = hall.new(limits) { compare_steps(seed, steps, PlainHall(limits.turn)) }
+}
+
+fn compare_steps(seed: u64, steps: Int, take plain: PlainHall) -> Text {
+  var rng = random.new(seed), now = Clock.monotonic(), seen = ""
   for who in people {
     enter(who)
     plain.enter(who)
   }
 
   for _ in 0..steps {
+    seconds = if rng.below(40) == 0 { rng.below(100) } else { rng.below(2) }
+    now += Duration.from_seconds(seconds)
+    plain.pass(seconds)
+    check_clocks(now)
+
     who = people[rng.below(people.size)]
     line = plain.make_up_line(edit rng, who)
     plain.hear(who, line)
     order = command.parse(line) else panic("the line isn't blank")
     shared_state.change(
       Shared,
-      (state, tx) => carry_out(edit state, edit tx, who, order),
+      (state, tx) => carry_out(edit state, edit tx, who, order, now),
     ) catch Refusal(refusal) {
       shared_state.change(Shared, (state, tx) => state.tell(edit tx, who, :refused(refusal)))
     }
@@ -130,12 +152,14 @@ fn compare_with_plain_hall(seed: u64, steps: Int) -> Text {
   seen
 }
 
-test "everyone reads just what a plain hall would tell them" (seed: u64) with Shared = hall.new() {
-  _ = compare_with_plain_hall(seed, 300)
+type Limit = Int where 1 <= it <= 90
+
+test "everyone reads just what a plain hall would tell them" (seed: u64, turn: Limit) {
+  _ = compare_with_plain_hall(seed, 300, TimeLimits { turn })
 }
 
-test "the plain hall's crowd reads every kind of finding" with Shared = hall.new() {
-  seen = compare_with_plain_hall(1, 5000)
+test "the plain hall's crowd reads every kind of finding" {
+  seen = compare_with_plain_hall(1, 5000, TimeLimits { turn: 60 })
   for finding in [
     "by going first.",
     "by going second.",
@@ -147,7 +171,8 @@ test "the plain hall's crowd reads every kind of finding" with Shared = hall.new
     "Move 5,",
     "No turning points",
     "No tear is left",
-    "wins by forfeit",
+    "leaves, so",
+    "runs out of time",
     "Legal tears",
   ] {
     expect seen.contains(finding)

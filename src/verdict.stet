@@ -32,7 +32,7 @@ pub fn of(game: Game) -> Verdict? {
   turn: Seat? = match game.phase {
     :choosing => none
     :tearing(seat) => seat
-    :drafting | :won(_) | :forfeited(_) => return none
+    :drafting | :won(_) | :forfeited(_) | :timed_out(_) => return none
   }
 
   values = Values(game.treaty)

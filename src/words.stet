@@ -12,6 +12,7 @@ import ./verdict { Verdict }
 const help = """
   One player drafts a treaty, which says how chains of paper dolls may be torn.
   The other chooses who starts. Whoever makes the last tear wins.
+  The draft, the choice and each tear are on a clock. Run out of time, and you forfeit.
 
     duels             list the duels
     host              start a duel on chains that are dealt for you, and draft
@@ -44,7 +45,8 @@ pub fn of(notice: Notice, reader: Name) -> Text {
     :refused(refusal) => "Sorry: {reason(refusal)}\n"
     :duels(listed, unlisted) => duels(listed, unlisted)
     :waiting(host, board) => "\n{picture.draw(board)}\nWaiting for someone to type: join {host}\n"
-    :began(players) => "{players.chooser} sits down against {players.drafter}.\n"
+    :began(players, turn) => "{players.chooser} sits down against {players.drafter}.\n"
+      + "Each turn has {turn} {if turn == 1 { "second" } else { "seconds" }}.\n"
     :called_off(host) => "{host} calls off the duel.\n"
     :played(players, seat, action) => "{players.at(seat)} {deed(players, action)}.\n"
     :scene(scene) => "{sight(scene)}{prompt(scene, reader)}\n"
@@ -138,7 +140,7 @@ fn sight(scene: Scene) -> Text {
     :drafting => "\n{picture.draw(scene.board)}\n"
     :choosing | :tearing(_) =>
       "\n{picture.draw(scene.board)}\nTreaty: tear {terms(scene.treaty)}.\n"
-    :won(_) | :forfeited(_) => ""
+    :won(_) | :forfeited(_) | :timed_out(_) => ""
   }
 }
 
@@ -155,6 +157,7 @@ fn prompt(scene: Scene, reader: Name) -> Text {
     :won(winner) => "No tear is left, so {scene.players.at(winner)} wins!"
     :forfeited(leaver) =>
       "{scene.players.at(leaver)} leaves, so {scene.players.at(leaver.other())} wins by forfeit."
+    :timed_out(loser) => "{scene.players.at(loser)} runs out of time, so {scene.players.at(loser.other())} wins by forfeit."
   }
 }
 

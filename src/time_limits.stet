@@ -1,0 +1,5 @@
+// The lengths of time that the server's operator may set.
+
+pub type Seconds = Int where 1 <= it <= 86_400, "must be from 1 to 86400"
+
+pub data TimeLimits { turn: Seconds }
