@@ -39,7 +39,7 @@ Here's a short game for three clients, named ann, bob and cat:
 
 ## Time limits
 
-The draft, the choice and each tear are a turn each. A turn has 180 seconds, or as many as `--turn SECONDS` gives, from 1 to 86400. Only an accepted move starts the next one, and unused time isn't carried over. A player who runs out of time forfeits, and stays connected. A host has no clock until someone joins.
+The draft, the choice and each tear are a turn each. A turn has 180 seconds, or as many as `--turn SECONDS` gives, from 1 to 86400. Only an accepted move starts the next one, and unused time isn't carried over. If turns are longer than 30 seconds, the player is warned when 30 are left. A player who runs out of time forfeits, and stays connected. A host has no clock until someone joins.
 
 ## What's proved
 

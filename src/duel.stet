@@ -4,11 +4,11 @@ import ./game { Game }
 import ./name { Name }
 import ./notice { Notice, Players, Scene }
 import ./review
-import ./time_limits { Seconds }
+import ./time_limits { Seconds, warning_seconds }
 import ./verdict
 
 // The duel's wait for one draft, choice or tear.
-pub data Turn { began: MonotonicTime }
+pub data Turn { began: MonotonicTime, is_warned: Bool = false }
 
 // There's no chooser, and no turn, until someone joins.
 pub data Duel {
@@ -42,7 +42,7 @@ pub spec fn Duel.may_tell(self, notice: Notice) -> Bool {
     :review(players, told) => @is_between(players) and identical(some(told), review.of(@game))
     :began(players, _) | :played(players, _, _) => @is_between(players)
     :called_off(host) | :watching(host) => host == @drafter
-    :greeting | :help | :refused(_) | :duels(_, _) | :in_lobby => true
+    :greeting | :help | :refused(_) | :duels(_, _) | :time_is_short | :in_lobby => true
   }
 }
 
@@ -57,7 +57,7 @@ pub spec fn Duel.names_only_players(self, notice: Notice) -> Bool {
     :scene(scene) => @is_between(scene.players)
     :began(players, _) | :played(players, _, _) | :verdict(players, _) | :review(players, _) =>
       @is_between(players)
-    :greeting | :help | :refused(_) | :tears(_) | :in_lobby => true
+    :greeting | :help | :refused(_) | :tears(_) | :time_is_short | :in_lobby => true
   }
 }
 
@@ -77,6 +77,16 @@ pub fn Duel.verdict(self) -> Notice? { :verdict(try @players(), try verdict.of(@
 
 pub fn Duel.review(self) -> Notice? { :review(try @players(), try review.of(@game)) }
 
-pub fn Duel.is_overdue(self, length: Seconds, now: MonotonicTime) -> Bool {
-  @turn is some(turn) and now - turn.began >= Duration.from_seconds(length)
+pub type Alarm = warning | time_up
+
+// What the clock calls for, in a duel whose turns have this length.
+pub fn Duel.alarm(self, length: Seconds, now: MonotonicTime) -> Alarm? {
+  turn = try @turn
+  left = Duration.from_seconds(length) - (now - turn.began)
+  if left <= 0s { return :time_up }
+  if turn.is_warned or length <= warning_seconds { return none }
+  if left <= Duration.from_seconds(warning_seconds) { :warning } else { none }
 }
+
+// The player whose draft, choice or tear the duel is waiting for.
+pub fn Duel.awaited(self) -> Name? { (try @players()).at(try @game.awaited()) }

@@ -278,14 +278,22 @@ pub fn Hall.play(edit self, edit tx: Tx, who: Name, action: Action, now: Monoton
 
 // Returns the hosts of the duels that `check_clock` would change.
 pub fn Hall.duels_due(self, now: MonotonicTime) -> List<Name> {
-  @duels.keys_where((_, duel) => duel.is_overdue(@limits.turn, now))
+  @duels.keys_where((_, duel) => duel.alarm(@limits.turn, now) is not none)
 }
 
 // The duel may have moved on, or ended, since it was found to be due.
 pub fn Hall.check_clock(edit self, edit tx: Tx, host: Name, now: MonotonicTime) {
-  if @duels.get(host) is some(duel) and duel.is_overdue(@limits.turn, now) {
-    @duels.at_to_edit(host).game.time_out()
-    @show_change(edit tx, host)
+  edit duel = @duels.get_to_edit(host) else return
+  match duel.alarm(@limits.turn, now) {
+    none => {}
+    some(:warning) => {
+      if edit duel.turn is some(turn) { turn.is_warned = true }
+      @tell(edit tx, duel.awaited() else panic("a clock runs for someone"), :time_is_short)
+    }
+    some(:time_up) => {
+      duel.game.time_out()
+      @show_change(edit tx, host)
+    }
   }
 }
 

@@ -762,3 +762,26 @@ test "a time limit is a whole number of seconds, from 1 to 86400" with scenarios
     expect ended.exit_code == 2 and ended.stdout == ""
   })
 }
+
+test "only the player whose turn it is gets a warning, and just once" with scenarios {
+  with_options("--turn 31", () => {
+    play_opening()
+    _ = receive("bob")
+    start = checkpoint()
+    _ = say("bob", "tear 3")
+    expect not write_bytes("ann", "", 100ms).bytes().contains("seconds")
+    expect receive_until("ann", start, 0.9s) == ""
+    expect receive_until("ann", start, 1.2s) == "You have 30 seconds left.\n"
+    expect receive_until("ann", start, 30s) == "" and receive("bob") == ""
+    expect not receive("cat").contains("seconds")
+  })
+}
+
+test "the first tear has its warning, unless a turn is too short for one" with scenarios {
+  (turn, warning) = each((31, "You have 30 seconds left.\n"), (30, ""))
+  with_options("--turn {turn}", () => {
+    play_opening()
+    expect receive_until("bob", checkpoint(), 20s) == warning
+    expect receive("ann") == "" and receive("cat") == ""
+  })
+}

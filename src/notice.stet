@@ -35,6 +35,7 @@ pub type Notice =
   | began(players: Players, turn: Seconds)
   | called_off(host: Name)
   | played(players: Players, seat: Seat, action: Action)
+  | time_is_short
   | scene(Scene)
   | watching(host: Name)
   | verdict(Players, Verdict)

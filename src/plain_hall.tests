@@ -36,10 +36,13 @@ pub fn PlainHall.hear(edit self, who: Str, line: Str) {
 pub fn PlainHall.pass(edit self, seconds: Int) {
   for at in reverse 0..@duels.size {
     if @duels[at].chooser is none { continue }
+    had = @turn_seconds - @duels[at].waited
     @duels[at].waited += seconds
     slow = @duels[at].mover()
-    if @duels[at].waited >= @turn_seconds {
+    if had <= seconds {
       @end(at, "{slow} runs out of time, so {@duels[at].opponent(slow)} wins by forfeit.")
+    } else if had - seconds <= 30 < had {
+      @tell(slow, "You have 30 seconds left.\n")
     }
   }
 }

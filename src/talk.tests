@@ -172,6 +172,7 @@ test "the plain hall's crowd reads every kind of finding" {
     "No turning points",
     "No tear is left",
     "leaves, so",
+    "30 seconds left",
     "runs out of time",
     "Legal tears",
   ] {

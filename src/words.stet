@@ -6,6 +6,7 @@ import ./notice { Listed, Notice, Players, Scene }
 import ./picture
 import ./refusal { Refusal }
 import ./review { Review }
+import ./time_limits { warning_seconds }
 import ./treaty { Place, Treaty, max_chain_size }
 import ./verdict { Verdict }
 
@@ -49,6 +50,7 @@ pub fn of(notice: Notice, reader: Name) -> Text {
       + "Each turn has {turn} {if turn == 1 { "second" } else { "seconds" }}.\n"
     :called_off(host) => "{host} calls off the duel.\n"
     :played(players, seat, action) => "{players.at(seat)} {deed(players, action)}.\n"
+    :time_is_short => "You have {warning_seconds} seconds left.\n"
     :scene(scene) => "{sight(scene)}{prompt(scene, reader)}\n"
     :watching(host) => "You're watching {host}'s duel.\n"
     :verdict(players, verdict) => "Verdict: {forecast(players, verdict)}\n  {workings(verdict)}\n"
