@@ -785,3 +785,15 @@ test "the first tear has its warning, unless a turn is too short for one" with s
     expect receive("ann") == "" and receive("cat") == ""
   })
 }
+
+const idle_too_long = "Sorry: you've been idle too long. Goodbye.\n"
+
+test "a forgotten connection gives up its name and its place" with scenarios {
+  with_server(() => {
+    sign_in(["dan"])
+    wait(31m)
+    reply = write_bytes("dan", "", 1s)
+    expect reply.bytes() == idle_too_long and reply.is_closed()
+    expect say("newcomer", "dan").contains("Hello, dan.")
+  })
+}
