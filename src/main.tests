@@ -797,3 +797,63 @@ test "a forgotten connection gives up its name and its place" with scenarios {
     expect say("newcomer", "dan").contains("Hello, dan.")
   })
 }
+
+// Where dan is. bob's duel has no second player, and ann's has.
+table Spot        | line: Str   | is_at_a_game: Bool {
+  lobby           | "duels"     | false
+  hosting         | "host 3"    | false
+  watching_a_host | "watch bob" | false
+  playing         | "join bob"  | true
+  watching_a_game | "watch ann" | true
+}
+
+type LastLine = absent | accepted | refused | blank | overlong
+
+test "a silent person keeps their place for just 30 minutes outside a game" (
+  spot: Spot,
+  last: LastLine,
+  drip: PieceSize?,
+) with scenarios {
+  with_options("--turn 86400", () => {
+    sign_in(["ann", "bob", "cat", "dan"])
+    for (who, line) in [("ann", "host"), ("cat", "join ann"), ("bob", "host")] {
+      _ = say(who, line)
+    }
+
+    var start = checkpoint()
+    _ = say("dan", spot.line)
+
+    wait(15m)
+    _ = say("bob", "look")
+    if last is not :absent { start = checkpoint() }
+    match last {
+      :absent => {}
+      :accepted => _ = say("dan", "help")
+      :refused => _ = say("dan", "dance")
+      :blank => _ = say("dan", "")
+      :overlong => _ = say("dan", "x".repeat(600))
+    }
+
+    if spot.is_at_a_game {
+      wait(2h)
+      start = checkpoint()
+      for who in ["ann", "bob"] { _ = say(who, "leave") }
+      expect receive("dan").ends_with(in_lobby)
+    }
+
+    wait(11m)
+    _ = say("bob", "look")
+
+    // Bytes that never end a line don't break the silence.
+    wait(27m - since(start))
+    for _ in 0..4 {
+      if drip is some(size) { expect send("dan", "x".repeat(size)) == "" }
+      wait(40s)
+    }
+
+    expect receive_until("dan", start, 30m - 100ms) == ""
+    reply = write_bytes("dan", "", 1s)
+    expect reply.bytes() == idle_too_long and reply.is_closed()
+    expect say("newcomer", "dan").contains("Hello, dan.")
+  })
+}
