@@ -4,7 +4,6 @@
 - **Can a player watch their own game under a second name?** Today they can. The spec has no accounts, so a person is a connection. Refusing spectators at a player's address would shut out friends who share a network, and wouldn't stop anyone who has a phone.
 - **May the time that a reply takes hint at the verdict?** Today it can. A winning verdict lists its tears, so it takes longer to send. In a large game before 200 spectators, a player's move and next command took about 7 ms from a winning position and 4 ms from a losing one. With no spectators there was no clear difference. Hiding it would mean holding every reply to a fixed beat, and a player who can measure it could as easily work out the verdict from the board.
 - **Does "two from an end" allow taking a chain of just two?** Today it does.
-- **Should idle people make room when the server is full?** Today they keep their places, so enough silent, named connections shut out every newcomer. One Internet address may hold half of the places, and one on a private network all of them. The alternative is to drop those who have long been idle in the lobby.
 
 ## Rules that must always hold
 1. A position is called winning exactly when some legal tear leaves the opponent a losing one.
@@ -15,11 +14,14 @@
 6. My review blames me only for a win that I really gave away, and what it suggests would have kept it.
 7. I lose on time only when my duel has waited a whole turn for me, and never by the clock of an earlier turn or duel.
 8. My opponent can't keep me waiting much longer than a turn, whatever they send or leave unread.
+9. I'm never dropped as idle while I play or watch a duel that has both players.
 
 ## Other rules
 - A name is 1 to 20 letters, digits, `-` or `_`, and is held until its connection ends. Names and commands ignore case.
-- A first line that isn't a name closes the connection, and so does a minute of silence before one. After that, a mistyped command or a line over 512 bytes is just refused.
-- Someone with a name may be silent for ever. They're dropped after a minute of silence partway through a line, or of not reading what they're sent.
+- A first line that isn't a name closes the connection, and so does a minute of silence before one, whatever `--idle` is. After that, a mistyped command or a line over 512 bytes is just refused.
+- Even in a game, someone is dropped after a minute of silence partway through a line, or of not reading what they're sent. An idle person whose replies are backed up is dropped once they've read them, or by that minute.
+- Any whole line ends an idle silence, even one that's blank or refused. Part of a line doesn't.
+- A duel that's called off has ended, so its spectators' silence starts again. A host who is dropped as idle reads only the goodbye.
 - Clocks are looked at ten times a second. A move counts until its turn has been called out of time, and is refused after that.
 - A lost connection forfeits, and there's no resuming a game.
 - A shutdown forfeits nothing, and once one has begun nobody runs out of time. Commands that have arrived are still carried out, and each person is sent what's waiting for them and then a goodbye.

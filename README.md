@@ -39,7 +39,13 @@ Here's a short game for three clients, named ann, bob and cat:
 
 ## Time limits
 
-The draft, the choice and each tear are a turn each. A turn has 180 seconds, or as many as `--turn SECONDS` gives, from 1 to 86400. Only an accepted move starts the next one, and unused time isn't carried over. If turns are longer than 30 seconds, the player is warned when 30 are left. A player who runs out of time forfeits, and stays connected. A host has no clock until someone joins.
+The draft, the choice and each tear are a turn each. A turn has 180 seconds. Only an accepted move starts the next one, and unused time isn't carried over. If turns are longer than 30 seconds, the player is warned when 30 are left. A player who runs out of time forfeits, and stays connected. A host has no clock until someone joins.
+
+Someone who isn't playing or watching a duel with both seats taken is disconnected after 30 minutes of silence, which frees their name and place. That counts from their last line, or from the end of the duel that they were at if that's later. A waiting host is dropped too, which calls off their duel.
+
+`--turn SECONDS` and `--idle SECONDS` set other lengths, from 1 to 86400.
+
+Someone who sends a line at least every 30 minutes keeps their place for as long as they like, so clients that do so can still fill the server. One Internet address may hold half of the places, and one on a private network all of them.
 
 ## What's proved
 

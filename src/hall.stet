@@ -48,7 +48,7 @@ pub type Hall {
   // No command takes a duel backward, and only a player's own move, departure or clock changes a
   // game.
   claim every pub method { @follows(old self) }
-  claim every pub method except [play, leave, get_up, exit, check_clock] {
+  claim every pub method except [play, leave, get_up, exit, check_clock, dismiss_if_idle] {
     every host: Name { @keeps_game(old self, host) }
   }
 
@@ -139,7 +139,7 @@ pub fn new(limits: TimeLimits) -> SharedState<Hall> {
   shared_state.new(Hall { limits }, Hall.visit_tables)
 }
 
-// This wakes when the member's outbox gets a notice.
+// This wakes when the member's outbox gets a notice, or they've been idle too long.
 pub fn doorbell(who: Name) -> tasks.Notify { notice_added.derive_from_text(who) }
 
 pub fn Hall.has_notices(self, who: Name) -> Bool { @members.at(who).has_notices() }
@@ -182,17 +182,17 @@ pub fn Hall.tell(edit self, edit tx: Tx, who: Name, notice: Notice) {
 fn Hall.role_of(self, who: Name) -> Role { @members.at(who).role }
 
 // Returns false if the name is taken.
-pub fn Hall.enter(edit self, edit tx: Tx, who: Name) -> Bool {
+pub fn Hall.enter(edit self, edit tx: Tx, who: Name, now: MonotonicTime) -> Bool {
   claim result == not (old @members).has(who) and @members.has(who)
 
   if @members.has(who) { return false }
-  @members.put(who, Member())
+  @members.put(who, Member(now))
   @tell(edit tx, who, :greeting)
   @tell(edit tx, who, @listing())
   true
 }
 
-pub fn Hall.exit(edit self, edit tx: Tx, who: Name) {
+pub fn Hall.exit(edit self, edit tx: Tx, who: Name, now: MonotonicTime) {
   claim every other: Name {
     if (old @members).has(other) { @members.has(other) == (other != who) }
   }
@@ -201,8 +201,34 @@ pub fn Hall.exit(edit self, edit tx: Tx, who: Name) {
   claim if role_in(old @members, who) is some(:seated(host)) { @duels.get(host) is none }
 
   if not @members.has(who) { return }  // A cleanup that was interrupted runs again.
-  @get_up(edit tx, who)
+  @get_up(edit tx, who, now)
   @members.remove(who)
+}
+
+// Any whole line ends a silence, even one that's blank or refused.
+pub fn Hall.note_line(edit self, who: Name, now: MonotonicTime) {
+  @members.at_to_edit(who).quiet_since = now
+}
+
+pub fn Hall.is_idle(self, who: Name, now: MonotonicTime) -> Bool {
+  member = @members.at(who)
+  if now - member.quiet_since < Duration.from_seconds(@limits.idle) { return false }
+  match member.role {
+    :in_lobby => true
+    :seated(host) | :watching(host) => @duels.at(host).chooser is none
+  }
+}
+
+pub fn Hall.idle_members(self, now: MonotonicTime) -> List<Name> {
+  @members.keys_where((who, _) => @is_idle(who, now))
+}
+
+// Returns true if the member's connection is to end. They get up in the same change, so that nobody
+// can sit down against a host who is about to be dropped.
+pub fn Hall.dismiss_if_idle(edit self, edit tx: Tx, who: Name, now: MonotonicTime) -> Bool {
+  if not @is_idle(who, now) { return false }
+  @get_up(edit tx, who, now)
+  true
 }
 
 // A player who has an opponent isn't told, since a host's name could carry a hint.
@@ -225,35 +251,36 @@ fn Hall.listing(self) -> Notice {
   :duels(listed, all.size - listed.size)
 }
 
-pub fn Hall.host(edit self, edit tx: Tx, who: Name, deal: Deal) fails Refusal {
+pub fn Hall.host(edit self, edit tx: Tx, who: Name, deal: Deal, now: MonotonicTime) fails Refusal {
   claim succeeds == (role_in(old @members, who) is not some(:seated(_)))
   claim if succeeds {
     @duels.get(who) is some(duel) and identical(duel.game, Game(deal))
   }
 
   if @role_of(who) is :seated(_) { fail Refusal.already_seated }
-  @get_up(edit tx, who)
+  @get_up(edit tx, who, now)
   @members.at_to_edit(who).move_to(:seated(who))
   @duels.put(who, Duel { drafter: who, game: Game(deal) })
-  @show_change(edit tx, who)
+  @show_change(edit tx, who, now)
 }
 
 pub fn Hall.join(edit self, edit tx: Tx, who: Name, host: Name, now: MonotonicTime) fails Refusal {
   if @role_of(who) is :seated(_) { fail Refusal.already_seated }
   if @duels.at(@duel_played_by(host)).chooser is not none { fail Refusal.seats_taken }
-  @get_up(edit tx, who)
+  @get_up(edit tx, who, now)
   @members.at_to_edit(who).move_to(:seated(host))
   @duels.at_to_edit(host).chooser = who
   @duels.at_to_edit(host).turn = Turn { began: now }
   @announce(edit tx, host, :began(Players { drafter: host, chooser: who }, @limits.turn))
-  @show_change(edit tx, host)
+  @show_change(edit tx, host, now)
 }
 
 // The players aren't told, since a spectator's name could carry a hint.
-pub fn Hall.watch(edit self, edit tx: Tx, who: Name, player: Name) fails Refusal {
+pub fn Hall.watch(edit self, edit tx: Tx, who: Name, player: Name, now: MonotonicTime)
+    fails Refusal {
   if @role_of(who) is :seated(_) { fail Refusal.already_seated }
   host = @duel_played_by(player)
-  @get_up(edit tx, who)
+  @get_up(edit tx, who, now)
   if @duels.at(host).spectators.size >= max_spectators { fail Refusal.gallery_is_full }
   @members.at_to_edit(who).move_to(:watching(host))
   @duels.at_to_edit(host).spectators.push(who)
@@ -273,7 +300,7 @@ pub fn Hall.play(edit self, edit tx: Tx, who: Name, action: Action, now: Monoton
   @duels.at_to_edit(host).game.play(seat, action)
   @duels.at_to_edit(host).turn = Turn { began: now }
   @announce(edit tx, host, :played(players, seat, action))
-  @show_change(edit tx, host)
+  @show_change(edit tx, host, now)
 }
 
 // Returns the hosts of the duels that `check_clock` would change.
@@ -292,7 +319,7 @@ pub fn Hall.check_clock(edit self, edit tx: Tx, host: Name, now: MonotonicTime) 
     }
     some(:time_up) => {
       duel.game.time_out()
-      @show_change(edit tx, host)
+      @show_change(edit tx, host, now)
     }
   }
 }
@@ -321,18 +348,18 @@ fn Hall.duel_played_by(self, player: Name) -> Name fails Refusal {
   host
 }
 
-pub fn Hall.leave(edit self, edit tx: Tx, who: Name) fails Refusal {
+pub fn Hall.leave(edit self, edit tx: Tx, who: Name, now: MonotonicTime) fails Refusal {
   claim @keeps_games_of_others(old self, who)
   claim if role_in(old @members, who) is some(:seated(host)) { @duels.get(host) is none }
 
   role = @role_of(who)
   if role is :in_lobby { fail Refusal.not_at_a_duel }
-  @get_up(edit tx, who)
+  @get_up(edit tx, who, now)
   if role is :watching(_) { @tell(edit tx, who, :in_lobby) }
 }
 
 // Takes a member back to the lobby. Only a player's going disturbs anyone else.
-pub fn Hall.get_up(edit self, edit tx: Tx, who: Name) {
+pub fn Hall.get_up(edit self, edit tx: Tx, who: Name, now: MonotonicTime) {
   claim role_in(@members, who) == :in_lobby
   claim every host: Name {
     if role_in(old @members, who) != :seated(host) and (old @duels).get(host) is some(before) {
@@ -346,7 +373,7 @@ pub fn Hall.get_up(edit self, edit tx: Tx, who: Name) {
 
   match @role_of(who) {
     :in_lobby => {}
-    :seated(host) => @abandon(edit tx, who, host)
+    :seated(host) => @abandon(edit tx, who, host, now)
     :watching(host) => {
       @duels.at_to_edit(host).spectators.retain(spectator => spectator != who)
       @members.at_to_edit(who).move_to(:in_lobby)
@@ -355,16 +382,16 @@ pub fn Hall.get_up(edit self, edit tx: Tx, who: Name) {
 }
 
 // A player who leaves forfeits, if there's anyone to forfeit to.
-fn Hall.abandon(edit self, edit tx: Tx, who: Name, host: Name) {
+fn Hall.abandon(edit self, edit tx: Tx, who: Name, host: Name, now: MonotonicTime) {
   claim @duels.get(host) is none and @keeps_other_duels(old self, host)
   claim if role_in(old @members, who) == :seated(host) { role_in(@members, who) == :in_lobby }
 
   if @duels.at(host).players() is some(players) {
     @duels.at_to_edit(host).game.forfeit(players.seat_of(who))
-    @show_change(edit tx, host)
+    @show_change(edit tx, host, now)
   } else {
     @announce(edit tx, host, :called_off(host))
-    @close(edit tx, host)
+    @close(edit tx, host, now)
   }
 }
 
@@ -380,7 +407,7 @@ fn Hall.announce(edit self, edit tx: Tx, host: Name, notice: Notice) {
 }
 
 // Shows a duel to everyone at it, and closes it if its game is over.
-fn Hall.show_change(edit self, edit tx: Tx, host: Name) {
+fn Hall.show_change(edit self, edit tx: Tx, host: Name, now: MonotonicTime) {
   claim @keeps_other_duels(old self, host)
   claim (old @duels).get(host) is some(before)
     and if before.game.is_over() {
@@ -394,7 +421,7 @@ fn Hall.show_change(edit self, edit tx: Tx, host: Name) {
   @announce(edit tx, host, @duels.at(host).view())
   @tell_verdict(edit tx, @duels.at(host).spectators, host)
   @announce_review(edit tx, host)
-  if @duels.at(host).game.is_over() { @close(edit tx, host) }
+  if @duels.at(host).game.is_over() { @close(edit tx, host, now) }
 }
 
 // main.stet lets nothing else ask for a verdict. This returns nothing, can't fail, and changes only
@@ -422,7 +449,7 @@ fn Hall.announce_review(edit self, edit tx: Tx, host: Name) fails nothing {
 }
 
 // Sends everyone at a duel back to the lobby.
-fn Hall.close(edit self, edit tx: Tx, host: Name) {
+fn Hall.close(edit self, edit tx: Tx, host: Name, now: MonotonicTime) {
   claim @duels.get(host) is none and @keeps_other_duels(old self, host)
   claim every who: Name {
     if role_in(old @members, who) == :seated(host) { role_in(@members, who) == :in_lobby }
@@ -436,7 +463,9 @@ fn Hall.close(edit self, edit tx: Tx, host: Name) {
         == if names[..at].has(other) { some(:in_lobby) } else { role_in(old @members, other) }
     }
 
-    @members.at_to_edit(who).move_to(:in_lobby)
+    edit member = @members.at_to_edit(who)
+    member.move_to(:in_lobby)
+    member.quiet_since = now
   }
 
   @tell_all(edit tx, names, :in_lobby)

@@ -1,4 +1,4 @@
-// server --listen HOST:PORT [--turn SECONDS]
+// server --listen HOST:PORT [--turn SECONDS] [--idle SECONDS]
 //
 // Paper Doll Treaty: a duel for two players and any spectators, played in lines of text over TCP.
 
@@ -27,24 +27,31 @@ claim never uses review.of except [hall.Hall.announce_review]
 claim never uses member.Member.take_outbox except [talk.send_notices]
 claim never uses member.Member.has_notices except [talk.read_line]
 
-// Only a command, the end of a connection or a turn's clock moves anyone, and only a command plays.
+// Only a command, the end of a connection or a time limit moves anyone, and only a command plays.
 claim never uses hall.Hall.play except [talk.carry_out]
-claim never uses member.Member.move_to except [talk.carry_out, talk.exit, hall.Hall.check_clock]
+
+claim never uses member.Member.move_to except [
+  talk.carry_out,
+  talk.exit,
+  hall.Hall.check_clock,
+  hall.Hall.dismiss_if_idle,
+]
 
 // Every notice goes through the function that requires it to be true of its reader's duel.
 claim never uses member.Member.tell except [hall.Hall.tell_all]
 
 data Options {
-  listen: net.Address,  // where players connect
-  turn: Seconds = 180,  // how long a player has for each turn
+  listen: net.Address,   // where players connect
+  turn: Seconds = 180,   // how long a player has for each turn
+  idle: Seconds = 1800,  // how long someone may be silent outside a game
 }
 
-Options is cli.Cli { turn as "--turn SECONDS" }
+Options is cli.Cli { turn as "--turn SECONDS", idle as "--idle SECONDS" }
 
 // The exit code is 2 for a bad option, and 1 for any other failure.
 fn main() {
-  Options { listen: address, turn } = cli.read<Options>("server")
-  with Shared = hall.new(TimeLimits { turn }) {
+  Options { listen: address, turn, idle } = cli.read<Options>("server")
+  with Shared = hall.new(TimeLimits { turn, idle }) {
     has_listened = listener.serve(
       address.host,
       address.port,

@@ -1,6 +1,8 @@
 // These tests run the real main on a simulated network and clock.
+import net
 import random { Rng }
 import tasks
+import server/listener
 import server/scenarios {
   Checkpoint, checkpoint, close, send_sigterm, wait, write_bytes, write_bytes_until,
 }
@@ -66,11 +68,11 @@ test "a first line that isn't a name closes the connection" with scenarios {
   })
 }
 
-test "a member may be silent, but a stranger may not" with scenarios {
+test "a member may be silent for longer than a stranger" with scenarios {
   with_server(() => {
     sign_in(["ann"])
     _ = receive("stranger")
-    wait(1h)
+    wait(29m)
     expect receive("stranger") == "Sorry: that took too long. Goodbye.\n"
     expect say("ann", "quit") == "Goodbye.\n"
   })
@@ -373,11 +375,11 @@ test "a verdict and a review say which way the choice should go" with scenarios 
 }
 
 // A crowd's typing takes minutes. talk.tests has one whose clocks run out.
-const no_hurry = "--turn 86400"
+const no_hurry = "--turn 86400 --idle 86400"
 
 // Has a crowd do anything, and checks every word that they read. Returns the hall that they made.
 fn run_crowd(edit rng: Rng, steps: Int) -> PlainHall {
-  var plain = PlainHall(86_400)
+  var plain = PlainHall(86_400, 86_400)
   for who in people {
     sign_in([who])
     plain.enter(who)
@@ -625,8 +627,9 @@ test "a duel waits one whole turn for a move, whatever else goes on" (
       expect not say(who, line).contains("Sorry")
     }
 
-    // This starts late, so that no one-minute limit ends the wait first. The slow player reads
-    // nothing, and a flood of lines brings them more than their connection holds.
+    // This starts late, so that no one-minute limit ends the wait first. A flood of lines brings
+    // the slow player more than their connection holds, and they leave the last one's replies
+    // unread.
     slow = moves[played + 1].0
     other = if slow == "ann" { "bob" } else { "ann" }
     wait(130s)
@@ -757,7 +760,7 @@ test "nobody runs out of time during a shutdown" with scenarios {
 
 test "a time limit is a whole number of seconds, from 1 to 86400" with scenarios {
   scenarios.run(main, autostart: false, () => {
-    option = "--turn {each("0", "1.5", "86401", "-1", "soon", "2s")}"
+    option = "{each("--turn", "--idle")} {each("0", "1.5", "86401", "-1", "soon", "2s")}"
     ended = scenarios.run_command("--listen 127.0.0.1:8090 {option}")
     expect ended.exit_code == 2 and ended.stdout == ""
   })
@@ -855,5 +858,81 @@ test "a silent person keeps their place for just 30 minutes outside a game" (
     reply = write_bytes("dan", "", 1s)
     expect reply.bytes() == idle_too_long and reply.is_closed()
     expect say("newcomer", "dan").contains("Hello, dan.")
+  })
+}
+
+fn is_dropped_as_idle(connection: Str) -> Bool {
+  reply = write_bytes(connection, "", 1s)
+  reply.bytes() == idle_too_long and reply.is_closed()
+}
+
+test "a waiting host is dropped too, which calls off their duel" with scenarios {
+  with_options("--idle 2", () => {
+    sign_in(["dan", "eve"])
+    _ = say("eve", "host 3")
+    start = checkpoint()
+    wait(1s)
+    sign_in(["cat"])
+    _ = say("cat", "watch eve")
+    expect is_dropped_as_idle("dan") and is_dropped_as_idle("eve") and 1.8s < since(start) < 2.5s
+    expect receive("cat") == "eve calls off the duel.\n{in_lobby}"
+    expect say("newcomer", "dan").ends_with("There are no duels. Type host to start one.\n")
+
+    // cat's silence counts from the end of that duel.
+    expect receive_until("cat", start, 3.8s) == "" and is_dropped_as_idle("cat")
+  })
+}
+
+test "nobody at a game is idle until it has been over for long enough" with scenarios {
+  with_options("--idle 2", () => {
+    play_opening()
+    wait(4s)
+    start = checkpoint()
+    ending = "bob leaves, so ann wins by forfeit.\n\n"
+      + "No turning points: bob chose well and never slipped.\n{in_lobby}"
+    expect say("bob", "leave") == ending and receive("ann") == ending and receive("cat") == ending
+
+    first = each("ann", "bob", "cat")
+    expect receive_until(first, start, 1.9s) == ""
+    for who in ["ann", "bob", "cat"] { expect is_dropped_as_idle(who) }
+    expect since(start) < 3s
+  })
+}
+
+test "a guest who races a host's idle limit gets a game or a refusal" (ms: Lateness)
+    with scenarios {
+  with_options("--idle 2", () => {
+    sign_in(["ann"])
+    start = checkpoint()
+    _ = say("ann", "host 3")
+    wait(1s)
+    sign_in(["bob"])
+    wait(2s + Duration.from_ms(ms) - since(start))
+    if simulate(only: [], () => say("bob", "join ann")).starts_with("bob sits down") {
+      wait(10s)
+      expect say("ann", "draft end 1").contains("ann drafts the treaty.")
+    } else {
+      expect is_dropped_as_idle("ann")
+    }
+  })
+}
+
+test "someone who keeps sending lines keeps their place, even if they read late" with scenarios {
+  with_options("--idle 2", () => {
+    // This has a socket of its own, since `write_bytes` also reads.
+    socket = net.connect("127.0.0.1", 8090)
+    var ann = listener.wrap_outgoing(socket.id(), 1s)
+    ann.send("ann\n")
+    for _ in 0..300 {
+      ann.send("help\n")
+      wait(100ms)
+    }
+
+    var answers = 0
+    while answers < 300 {
+      line = ann.read_line(200)
+      expect not line.contains("idle too long")
+      if line.contains("last tear wins") { answers += 1 }
+    }
   })
 }

@@ -9,12 +9,13 @@ pub type Role = in_lobby | seated(host: Name) | watching(host: Name)
 // to it, so it never holds more than one duel's notices.
 pub type Member {
   pub readonly role: Role = :in_lobby,
+  pub quiet_since: MonotonicTime,     // their last line, or the end of their last duel
   outbox: List<Frozen<Notice>> = [],  // This is private, since it may hold a verdict.
 }
   // Whatever a seated player is about to be sent, it isn't a verdict.
   claim if @role is :seated(_) { not @outbox.any(notice => notice is :verdict(_, _)) }
 
-pub fn Member.new() -> Member { Member {} }
+pub fn Member.new(now: MonotonicTime) -> Member { Member { quiet_since: now } }
 
 pub fn Member.tell(edit self, notice: Frozen<Notice>) {
   proved require not (@role is :seated(_) and notice.is_verdict())
@@ -37,7 +38,7 @@ pub fn Member.take_outbox(edit self) -> List<Frozen<Notice>> { replace(edit @out
 test "a verdict that hasn't been sent is dropped when its spectator sits down" (
   unsent: List<Notice>,
 ) {
-  var member = Member()
+  var member = Member(Clock.monotonic())
   member.move_to(:watching("ann"))
   for notice in unsent { member.tell(Frozen.of(notice)) }
   member.move_to(:seated("bob"))

@@ -9,15 +9,20 @@ data Unread { text: Text, is_verdict: Bool = false }
 
 pub type PlainHall {
   turn_seconds: Int,
+  idle_seconds: Int,
+  silences: Map<Text, Int> = Map(),  // in seconds
   duels: List<PlainDuel> = [],
   watched: Map<Text, Text> = Map(),  // the host whose duel each spectator is at
   unread: Map<Text, List<Unread>> = Map(),
 }
 
-pub fn PlainHall.new(turn_seconds: Int) -> PlainHall { PlainHall { turn_seconds } }
+pub fn PlainHall.new(turn_seconds: Int, idle_seconds: Int) -> PlainHall {
+  PlainHall { turn_seconds, idle_seconds }
+}
 
 pub fn PlainHall.enter(edit self, who: Str) {
   @unread[who] = []
+  @silences[who] = 0
   @tell(who, "Hello, {who}. Type help for the rules and the commands.\n{@listing()}")
 }
 
@@ -30,10 +35,12 @@ pub fn PlainHall.read(edit self, who: Str) -> Text {
 }
 
 pub fn PlainHall.hear(edit self, who: Str, line: Str) {
+  @silences[who] = 0
   @obey(who, line) catch Refused(refused) { @tell(who, "Sorry: {refused.why}\n") }
 }
 
 pub fn PlainHall.pass(edit self, seconds: Int) {
+  for who in people { @silences[who] += seconds }
   for at in reverse 0..@duels.size {
     if @duels[at].chooser is none { continue }
     had = @turn_seconds - @duels[at].waited
@@ -45,6 +52,11 @@ pub fn PlainHall.pass(edit self, seconds: Int) {
       @tell(slow, "You have 30 seconds left.\n")
     }
   }
+}
+
+pub fn PlainHall.is_idle(self, who: Str) -> Bool {
+  if @attended_by(who) is some(at) and @duels[at].chooser is not none { return false }
+  @silences[who] >= @idle_seconds
 }
 
 fn PlainHall.tell(edit self, who: Str, text: Str) { @unread[who].push(Unread { text }) }
@@ -75,7 +87,11 @@ fn PlainHall.show_all(edit self, at: Int) {
 
 fn PlainHall.end(edit self, at: Int, how: Str) {
   @announce(at, "{how}\n{@duels[at].review()}You're back in the lobby.\n")
-  for who in @everyone(at) { @watched.swap_remove(who) }
+  for who in @everyone(at) {
+    @silences[who] = 0
+    @watched.swap_remove(who)
+  }
+
   @duels.remove(at)
 }
 

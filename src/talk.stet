@@ -25,7 +25,7 @@ unique type Visit { who: Name } cleanup exit(who)
 
 fn exit(who: Name) {
   if listener.is_draining() { return }  // The server ended this connection, so it's no forfeit.
-  shared_state.change(Shared, (state, tx) => state.exit(edit tx, who))
+  shared_state.change(Shared, (state, tx) => state.exit(edit tx, who, Clock.monotonic()))
 }
 
 pub fn handle_connection(edit connection: listener.Connection) {
@@ -45,12 +45,20 @@ pub fn handle_connection(edit connection: listener.Connection) {
 
   visit = sign_in(edit connection) else return
   who = visit.who
-  connection.idle_timeout = forever  // People think, and watch. TCP keepalive drops a dead peer.
+  connection.idle_timeout = forever  // The hall decides who has been idle too long.
   var is_overlong = false
   loop {
     send_notices(edit connection, who)
     connection.mark_idle()
-    line = read_line(edit connection, who, edit is_overlong) else continue
+    line = read_line(edit connection, who, edit is_overlong) else {
+      if dismiss_if_idle(edit connection, who) {
+        return connection.send("Sorry: you've been idle too long. Goodbye.\n")
+      }
+
+      continue
+    }
+
+    shared_state.change(Shared, (state, _) => state.note_line(who, Clock.monotonic()))
     {
       if replace(edit is_overlong, false) { fail Refusal.line_too_long }
       order = command.parse(line.utf8_lossy()) else continue
@@ -68,6 +76,19 @@ pub fn handle_connection(edit connection: listener.Connection) {
   connection.send("Goodbye.\n")
 }
 
+fn is_idle(who: Name) -> Bool {
+  shared_state.read(Shared, state => state.is_idle(who, Clock.monotonic()))
+}
+
+fn dismiss_if_idle(edit connection: listener.Connection, who: Name) -> Bool {
+  if not is_idle(who) { return false }
+
+  // A line may have arrived during a long send. This takes in any input, without waiting.
+  _ = connection.wait_for(hall.doorbell(who), 0s, () => false)
+  if connection.buffered().has('\n') { return false }
+  shared_state.change(Shared, (state, tx) => state.dismiss_if_idle(edit tx, who, Clock.monotonic()))
+}
+
 fn send_notices(edit connection: listener.Connection, who: Name) {
   claim before Hall.take_notices(who: owner) { owner == who }
 
@@ -75,13 +96,14 @@ fn send_notices(edit connection: listener.Connection, who: Name) {
   connection.send(notices.map(notice => words.of(notice.value, who)).join(""))
 }
 
-// Returns none as soon as there are notices to send. An overlong line is dropped as it arrives, so
-// that it can't hold them back. That sets `is_overlong`, and only the end of the line is returned.
+// Returns none as soon as there are notices to send, or the member has been idle too long. An
+// overlong line is dropped as it arrives, so that it can't hold up either. That sets `is_overlong`,
+// and only the end of the line is returned.
 fn read_line(edit connection: listener.Connection, who: Name, edit is_overlong: Bool) -> List<u8>? {
   connection.read_line_or(
     max_line_size,
     hall.doorbell(who),
-    () => shared_state.read(Shared, state => state.has_notices(who)),
+    () => shared_state.read(Shared, state => state.has_notices(who)) or is_idle(who),
   ) catch reason {
     if reason is :too_long {
       // One byte stays, so that the listener still applies its limit on an unfinished line.
@@ -129,14 +151,14 @@ fn carry_out(edit state: Hall, edit tx: Tx, who: Name, order: Command, now: Mono
   match order {
     :help => state.tell(edit tx, who, :help)
     :duels => state.list_duels(edit tx, who)
-    :host(deal) => state.host(edit tx, who, deal else random_deal())
+    :host(deal) => state.host(edit tx, who, deal else random_deal(), now)
     :join(host) => state.join(edit tx, who, host, now)
-    :watch(player) => state.watch(edit tx, who, player)
+    :watch(player) => state.watch(edit tx, who, player, now)
     :play(action) => state.play(edit tx, who, action, now)
     :look => state.look(edit tx, who)
     :tears => state.list_tears(edit tx, who)
-    :leave => state.leave(edit tx, who)
-    :quit => state.get_up(edit tx, who)
+    :leave => state.leave(edit tx, who, now)
+    :quit => state.get_up(edit tx, who, now)
   }
 }
 
@@ -158,7 +180,7 @@ fn sign_in(edit connection: listener.Connection) -> Visit? {
       return none
     }
 
-    if shared_state.change(Shared, (state, tx) => state.enter(edit tx, who)) {
+    if shared_state.change(Shared, (state, tx) => state.enter(edit tx, who, Clock.monotonic())) {
       return Visit { who }
     }
 

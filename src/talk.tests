@@ -2,7 +2,7 @@ import random
 import ./plain_hall { PlainHall }
 import ./time_limits { TimeLimits }
 
-const usual_limits = TimeLimits { turn: 180 }
+const usual_limits = TimeLimits { turn: 180, idle: 1800 }
 
 const people: List<Name> = ["ann", "bob", "cat", "dan"]
 
@@ -46,7 +46,7 @@ fn obeys(who: Name, line: Str) -> Bool {
 }
 
 fn enter(who: Name) {
-  expect shared_state.change(Shared, (state, tx) => state.enter(edit tx, who))
+  expect shared_state.change(Shared, (state, tx) => state.enter(edit tx, who, Clock.monotonic()))
 }
 
 // Has a crowd do anything, and returns how many verdicts and wins were read. People read late here,
@@ -113,9 +113,32 @@ fn check_clocks(now: MonotonicTime) {
   }
 }
 
+// Whoever is dropped comes straight back. Returns a line about each.
+fn replace_the_idle(edit plain: PlainHall, now: MonotonicTime) -> Text {
+  idle = shared_state.read(Shared, state => state.idle_members(now))
+  expect idle.sorted() == people.filter(who => plain.is_idle(who))
+
+  var dropped = ""
+  for who in people {
+    is_dropped =
+      shared_state.change(Shared, (state, tx) => state.dismiss_if_idle(edit tx, who, now))
+    expect is_dropped == plain.is_idle(who)
+    if not is_dropped { continue }
+    shared_state.change(Shared, (state, tx) => state.exit(edit tx, who, now))
+    expect shared_state.change(Shared, (state, tx) => state.enter(edit tx, who, now))
+    plain.exit(who)
+    plain.enter(who)
+    dropped.add("{who} was idle\n")
+  }
+
+  dropped
+}
+
 // Has a crowd type into both halls, and returns all that was read. People read late here.
 fn compare_with_plain_hall(seed: u64, steps: Int, limits: TimeLimits) -> Text {
-  with Shared = hall.new(limits) { compare_steps(seed, steps, PlainHall(limits.turn)) }
+  with Shared = hall.new(limits) {
+    compare_steps(seed, steps, PlainHall(limits.turn, limits.idle))
+  }
 }
 
 fn compare_steps(seed: u64, steps: Int, take plain: PlainHall) -> Text {
@@ -130,10 +153,12 @@ fn compare_steps(seed: u64, steps: Int, take plain: PlainHall) -> Text {
     now += Duration.from_seconds(seconds)
     plain.pass(seconds)
     check_clocks(now)
+    seen.add(replace_the_idle(edit plain, now))
 
     who = people[rng.below(people.size)]
     line = plain.make_up_line(edit rng, who)
     plain.hear(who, line)
+    shared_state.change(Shared, (state, _) => state.note_line(who, now))
     order = command.parse(line) else panic("the line isn't blank")
     shared_state.change(
       Shared,
@@ -154,12 +179,12 @@ fn compare_steps(seed: u64, steps: Int, take plain: PlainHall) -> Text {
 
 type Limit = Int where 1 <= it <= 90
 
-test "everyone reads just what a plain hall would tell them" (seed: u64, turn: Limit) {
-  _ = compare_with_plain_hall(seed, 300, TimeLimits { turn })
+test "everyone reads just what a plain hall would tell them" (seed: u64, turn: Limit, idle: Limit) {
+  _ = compare_with_plain_hall(seed, 300, TimeLimits { turn, idle })
 }
 
 test "the plain hall's crowd reads every kind of finding" {
-  seen = compare_with_plain_hall(1, 5000, TimeLimits { turn: 60 })
+  seen = compare_with_plain_hall(1, 5000, TimeLimits { turn: 60, idle: 60 })
   for finding in [
     "by going first.",
     "by going second.",
@@ -174,6 +199,7 @@ test "the plain hall's crowd reads every kind of finding" {
     "leaves, so",
     "30 seconds left",
     "runs out of time",
+    "was idle",
     "Legal tears",
   ] {
     expect seen.contains(finding)

@@ -12,6 +12,9 @@ const tick = 100ms
 pub fn run() {
   while tasks.sleep(tick) is :woke {
     now = Clock.monotonic()
+    for who in shared_state.read(Shared, state => state.idle_members(now)) {
+      hall.doorbell(who).wake_all()
+    }
 
     // Each duel has a task, so that a busy server can't make them queue for their results.
     _ = tasks.map(shared_state.read(Shared, state => state.duels_due(now)), host => {
