@@ -76,15 +76,24 @@ The server first decides what to tell someone, as a *notice*, and then puts that
 - Only a player's own move or departure, or the clock, changes or ends their game.
 - Unless someone forfeits, a game goes on for just as long as a tear can be made, and the last tear wins it. The duel closes after that tear, or when a player leaves or runs out of time.
 
+**Time limits**
+
+These take the time as it's given to them.
+- A duel has a clock exactly when both seats are taken. The join and each accepted move start a whole turn, and no other accepted command, or anything at another duel, changes it.
+- When a duel's clock is looked at, the game ends exactly if that turn has lasted its whole length. The loser is never a player who was waiting for their opponent. No clock is looked at once a shutdown has been seen.
+- When someone is considered for dropping as idle, they're dropped exactly if they aren't at a duel that has both players, and their silence has lasted the limit. That ends no game that has both players.
+
 ## What's only tested
 
 - Reading commands, the wording and the pictures, and so that the words say what the notice does.
 - That each notice is sent when it's due, and that no extra notice or choice of refusal carries a hint that was worked out some other way than by chain values.
 - Who may join or watch, the list of duels, who wins a forfeit, that `look`, `tears`, `duels` and `help` answer the one who asked, and that a refused command changes nothing.
+- When a silence begins, and who is warned of the time and when.
+- That clocks and silences are looked at promptly and by the real time, whatever anyone sends or leaves unread, and that the options set their lengths.
 - Races, slow readers, shutdown, and that a lost connection gives up its own name and seat.
 
-For the first three, a random crowd types into both the server and a plain version of it that searches every game, and every word that they read has to match, during a shutdown too. Those games have at most 11 dolls. A script plays the largest game through the built server, before 200 spectators, and checks its chain values and how many slips its review has. Chain values are also compared with the published ones for Kayles, Dawson's Kayles and Nim.
+For the first four, a random crowd types into both the server and a plain version of it that searches every game, and every word that they read has to match, during a shutdown too, and as time passes. Those games have at most 11 dolls. A script plays the largest game through the built server, before 200 spectators, and checks its chain values and how many slips its review has. Chain values are also compared with the published ones for Kayles, Dawson's Kayles and Nim.
 
 ## What's checked at run time
 
-Overflow, lookups and each `require` are checked at run time, where the compiler can't rule a failure out. If such a check failed, it would undo that command and end that one connection.
+Overflow, lookups and each `require` are checked at run time, where the compiler can't rule a failure out. If such a check failed, it would undo that command and end that one connection. One that failed as a duel's clock was looked at would be logged, and leave that duel as it was.

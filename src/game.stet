@@ -213,5 +213,11 @@ pub fn Game.awaited(self) -> Seat? {
 }
 
 pub fn Game.time_out(edit self) {
+  claim identical(self, Game { ..old self, phase: @phase })
+
+  // The loser wasn't waiting for their opponent, who could have done nothing.
+  claim @phase is :timed_out(loser)
+    and every action: Action { not (old self).allows(loser.other(), action) }
+
   @phase = :timed_out(@awaited() else panic("a game that's over has no clock"))
 }

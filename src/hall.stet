@@ -45,6 +45,15 @@ pub type Hall {
     }
   }
 
+  // A clock runs exactly when both seats are taken. Only a join or a move starts it again.
+  claim every host: Name {
+    if @duels.get(host) is some(duel) { (duel.turn is none) == (duel.chooser is none) }
+  }
+  claim every pub method except [join, play] {
+    every host: Name { @keeps_clock(old self, host) }
+  }
+  claim every pub method { @limits == old @limits }
+
   // No command takes a duel backward, and only a player's own move, departure or clock changes a
   // game.
   claim every pub method { @follows(old self) }
@@ -83,6 +92,34 @@ pub spec fn Hall.keeps_games_of_others(self, earlier: Hall, who: Name) -> Bool {
   every host: Name {
     role_in(earlier.members, who) == :seated(host) or @keeps_game(earlier, host)
   }
+}
+
+// Whether this host's duel, if it's still here, has been waiting since the same time.
+spec fn Hall.keeps_clock(self, earlier: Hall, host: Name) -> Bool {
+  if earlier.duels.get(host) is some(before) and @duels.get(host) is some(duel) {
+    duel.turn?.began == before.turn?.began
+  } else {
+    true
+  }
+}
+
+// Whether this host's duel, if it's still here, has a whole turn from now, and no other has gained
+// or lost any time.
+spec fn Hall.starts_turn(self, earlier: Hall, host: Name, now: MonotonicTime) -> Bool {
+  (@duels.get(host) is none or @duels.get(host) is some(duel) and duel.turn == Turn { began: now })
+    and every other: Name { other == host or @keeps_clock(earlier, other) }
+}
+
+spec fn Hall.has_waited_a_turn(self, host: Name, now: MonotonicTime) -> Bool {
+  @duels.get(host) is some(duel)
+    and duel.turn is some(turn)
+    and now - turn.began >= Duration.from_seconds(@limits.turn)
+}
+
+spec fn Hall.is_at_a_game(self, who: Name) -> Bool {
+  role_in(@members, who) is some(:seated(host) | :watching(host))
+    and @duels.get(host) is some(duel)
+    and duel.chooser is not none
 }
 
 spec fn Hall.keeps_other_duels(self, earlier: Hall, host: Name) -> Bool {
@@ -226,6 +263,21 @@ pub fn Hall.idle_members(self, now: MonotonicTime) -> List<Name> {
 // Returns true if the member's connection is to end. They get up in the same change, so that nobody
 // can sit down against a host who is about to be dropped.
 pub fn Hall.dismiss_if_idle(edit self, edit tx: Tx, who: Name, now: MonotonicTime) -> Bool {
+  claim (old @members).get(who) is some(member)
+    and result
+      == (not (old self).is_at_a_game(who)
+        and now - member.quiet_since >= Duration.from_seconds(@limits.idle))
+
+  claim if result { role_in(@members, who) == :in_lobby } else { identical(self, old self) }
+
+  // Dropping someone costs nobody a game.
+  claim @keeps_games_of_others(old self, who)
+  claim every host: Name {
+    if (old @duels).get(host) is some(duel) and duel.chooser is not none {
+      @keeps_game(old self, host)
+    }
+  }
+
   if not @is_idle(who, now) { return false }
   @get_up(edit tx, who, now)
   true
@@ -265,6 +317,10 @@ pub fn Hall.host(edit self, edit tx: Tx, who: Name, deal: Deal, now: MonotonicTi
 }
 
 pub fn Hall.join(edit self, edit tx: Tx, who: Name, host: Name, now: MonotonicTime) fails Refusal {
+  claim if succeeds {
+    (old @duels).get(host)?.turn is none and @starts_turn(old self, host, now)
+  }
+
   if @role_of(who) is :seated(_) { fail Refusal.already_seated }
   if @duels.at(@duel_played_by(host)).chooser is not none { fail Refusal.seats_taken }
   @get_up(edit tx, who, now)
@@ -293,6 +349,9 @@ pub fn Hall.play(edit self, edit tx: Tx, who: Name, action: Action, now: Monoton
   claim @keeps_games_of_others(old self, who)
   claim succeeds == (old self).allows(who, action)
   claim if succeeds { @results_from(old self, who, action) }
+  claim if succeeds {
+    role_in(old @members, who) is some(:seated(host)) and @starts_turn(old self, host, now)
+  }
 
   :seated(host) = @role_of(who) else fail Refusal.not_seated
   players = @duels.at(host).players() else fail Refusal.no_opponent_yet
@@ -305,11 +364,22 @@ pub fn Hall.play(edit self, edit tx: Tx, who: Name, action: Action, now: Monoton
 
 // Returns the hosts of the duels that `check_clock` would change.
 pub fn Hall.duels_due(self, now: MonotonicTime) -> List<Name> {
+  claim every host: Name {
+    if @has_waited_a_turn(host, now) { result.has(host) }
+  }
+
   @duels.keys_where((_, duel) => duel.alarm(@limits.turn, now) is not none)
 }
 
 // The duel may have moved on, or ended, since it was found to be due.
 pub fn Hall.check_clock(edit self, edit tx: Tx, host: Name, now: MonotonicTime) {
+  claim @keeps_other_duels(old self, host)
+  claim if (old self).has_waited_a_turn(host, now) {
+    @duels.get(host) is none
+  } else {
+    @keeps_game(old self, host)
+  }
+
   edit duel = @duels.get_to_edit(host) else return
   match duel.alarm(@limits.turn, now) {
     none => {}

@@ -7,6 +7,7 @@ import net
 import tasks
 import server/listener
 import ./duel
+import ./game
 import ./grundy
 import ./hall { Shared }
 import ./member
@@ -36,6 +37,9 @@ claim never uses member.Member.move_to except [
   hall.Hall.check_clock,
   hall.Hall.dismiss_if_idle,
 ]
+
+// Only the timekeeper, which stops for a shutdown, has anyone run out of time.
+claim never uses game.Game.time_out except [timekeeper.check_clock]
 
 // Every notice goes through the function that requires it to be true of its reader's duel.
 claim never uses member.Member.tell except [hall.Hall.tell_all]

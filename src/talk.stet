@@ -38,6 +38,10 @@ pub fn handle_connection(edit connection: listener.Connection) {
     any sign_in returned some(granted) { reader == granted.who }
   }
 
+  claim before dismiss_if_idle(who: idler) {
+    any sign_in returned some(granted) { idler == granted.who }
+  }
+
   // Nobody who asks to go is left with notices that their last command brought.
   claim if succeeds {
     after carry_out returned _ { send_notices returned _ }
@@ -81,6 +85,9 @@ fn is_idle(who: Name) -> Bool {
 }
 
 fn dismiss_if_idle(edit connection: listener.Connection, who: Name) -> Bool {
+  claim before Hall.dismiss_if_idle(who: idler) { idler == who }
+  claim if succeeds and result { Hall.dismiss_if_idle returned true }
+
   if not is_idle(who) { return false }
 
   // A line may have arrived during a long send. This takes in any input, without waiting.

@@ -26,6 +26,8 @@ pub fn run() {
 }
 
 fn check_clock(host: Name) {
+  claim before hall.Hall.check_clock { last listener.is_stopping returned false }
+
   if listener.is_stopping() { return }
   shared_state.change(Shared, (state, tx) => state.check_clock(edit tx, host, Clock.monotonic()))
 }
