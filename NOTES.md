@@ -1,10 +1,5 @@
 # Notes
 
-## Open questions about the spec
-- **Can a player watch their own game under a second name?** Today they can. The spec has no accounts, so a person is a connection. Refusing spectators at a player's address would shut out friends who share a network, and wouldn't stop anyone who has a phone.
-- **May the time that a reply takes hint at the verdict?** Today it can. A winning verdict lists its tears, so it takes longer to send. In a large game before 200 spectators, a player's move and next command took about 7 ms from a winning position and 4 ms from a losing one. With no spectators there was no clear difference. Hiding it would mean holding every reply to a fixed beat, and a player who can measure it could as easily work out the verdict from the board.
-- **Does "two from an end" allow taking a chain of just two?** Today it does.
-
 ## Rules that must always hold
 1. A position is called winning exactly when some legal tear leaves the opponent a losing one.
 2. Dolls never rejoin once separated, and a torn doll never comes back.
@@ -27,7 +22,7 @@
 - A shutdown forfeits nothing, and once one has begun nobody runs out of time. Commands that have arrived are still carried out, and each person is sent what's waiting for them and then a goodbye.
 - A duel starts with 1 to 9 chains of 1 to 20 dolls. A plain `host` deals three chains of 4 to 11.
 - The treaty is drafted once both seats are taken, can't be changed, and has to permit at least one tear of the chains.
-- A tear takes neighboring dolls from one chain. One from the middle has to leave a doll on each side.
+- A tear takes neighboring dolls from one chain. One from the middle has to leave a doll on each side. One from an end may take the whole chain, so "two from an end" takes a chain of two.
 - `tear 4 5 6` means `tear 4-6`. `tear 4 6` is refused, since it could mean two dolls or three.
 - `tears` and a verdict list tears from left to right. A review suggests the leftmost tear that would have won.
 - A seated player can't watch any duel, and isn't told who is watching. Once they have an opponent, `duels` is refused too. There's no chat either, since that or a name could carry a verdict.

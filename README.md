@@ -45,7 +45,11 @@ Someone who isn't playing or watching a duel with both seats taken is disconnect
 
 `--turn SECONDS` and `--idle SECONDS` set other lengths, from 1 to 86400.
 
-Someone who sends a line at least every 30 minutes keeps their place for as long as they like, so clients that do so can still fill the server. One Internet address may hold half of the places, and one on a private network all of them.
+## Limits
+
+- A person is a connection, so a player can watch their own game from a second one.
+- Replies aren't delayed to hide how long they take. A winning verdict takes longer to send, so before a large crowd a reply's timing can hint at it.
+- Someone who sends a line within every 30 minutes keeps their place for as long as they like, so clients that do so can still fill the server. One Internet address may hold half of the places, and one on a private network all of them.
 
 ## What's proved
 
@@ -67,7 +71,7 @@ The server first decides what to tell someone, as a *notice*, and then puts that
 - The board and treaty that a player is shown are the game's own, and `tears` gives exactly the legal tears, from left to right.
 - A player who has an opponent is told no name but the two players', so nobody can pass them a verdict as a name.
 - There's no verdict until both seats are taken, and a seat never changes hands.
-- This says nothing of how long a reply takes, or of a player who watches from a second connection (see NOTES.md).
+- This says nothing of how long a reply takes, or of a player who watches from a second connection (see Limits).
 
 **Taking turns**
 - A connection hosts, joins, watches, plays, leaves and collects notices only under the name that it was granted, and nobody else is granted that name while it's held.
