@@ -936,3 +936,21 @@ test "someone who keeps sending lines keeps their place, even if they read late"
     }
   })
 }
+
+test "a spectator who is far behind reads the result before being dropped as idle" with scenarios {
+  with_options("--idle 2", () => {
+    seat_players("20 20 20 20 20 20 20 20 20")
+    sign_in(["cat"])
+    _ = say("cat", "watch ann")
+    _ = say("ann", "draft end 1")
+    _ = say("bob", "first")
+    for doll in 1..=60 {
+      _ = say(if doll % 2 == 1 { "bob" } else { "ann" }, "tear {doll}")
+    }
+
+    _ = say("bob", "leave")
+    wait(5s)
+    seen = receive("cat")
+    expect seen.contains("ann wins by forfeit.") and seen.ends_with(in_lobby + idle_too_long)
+  })
+}
