@@ -88,6 +88,9 @@ fn dismiss_if_idle(edit connection: listener.Connection, who: Name) -> Bool {
   claim before Hall.dismiss_if_idle(who: idler) { idler == who }
   claim if succeeds and result { Hall.dismiss_if_idle returned true }
 
+  // Nobody is dropped with notices that they haven't been sent.
+  claim before Hall.dismiss_if_idle { last Hall.has_notices(who: who) returned false }
+
   if not is_idle(who) { return false }
 
   // A line may have arrived during a long send. This takes in any input, without waiting.
