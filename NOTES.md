@@ -16,7 +16,7 @@
 - A first line that isn't a name closes the connection, and so does a minute of silence before one, whatever `--idle` is. After that, a mistyped command or a line over 512 bytes is just refused.
 - Even in a game, someone is dropped after a minute of silence partway through a line, or of not reading what they're sent. An idle person whose replies are backed up is dropped once they've read them, or by that minute.
 - Any whole line ends an idle silence, even one that's blank or refused. Part of a line doesn't.
-- A duel that's called off has ended, so its spectators' silence starts again. A host who is dropped as idle reads only the goodbye.
+- A duel that's called off has ended, so its spectators' silence starts again. A host who is dropped as idle isn't told that the duel is off.
 - Clocks are looked at ten times a second. A move counts until its turn has been called out of time, and is refused after that.
 - A lost connection forfeits, and there's no resuming a game.
 - A shutdown forfeits nothing, and once one has begun nobody runs out of time. Commands that have arrived are still carried out, and each person is sent what's waiting for them and then a goodbye.

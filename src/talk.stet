@@ -96,7 +96,11 @@ fn dismiss_if_idle(edit connection: listener.Connection, who: Name) -> Bool {
   // A line may have arrived during a long send. This takes in any input, without waiting.
   _ = connection.wait_for(hall.doorbell(who), 0s, () => false)
   if connection.buffered().has('\n') { return false }
-  shared_state.change(Shared, (state, tx) => state.dismiss_if_idle(edit tx, who, Clock.monotonic()))
+  shared_state.change(
+    Shared,
+    (state, tx) => not state.has_notices(who)
+      and state.dismiss_if_idle(edit tx, who, Clock.monotonic()),
+  )
 }
 
 fn send_notices(edit connection: listener.Connection, who: Name) {
