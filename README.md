@@ -96,7 +96,7 @@ These take the time as it's given to them.
 - That clocks and silences are looked at promptly and by the real time, whatever anyone sends or leaves unread, and that the options set their lengths.
 - Races, slow readers, shutdown, and that a lost connection gives up its own name and seat.
 
-For the first four, a random crowd types into both the server and a plain version of it that searches every game, and every word that they read has to match, during a shutdown too, and as time passes. Those games have at most 11 dolls. A script plays the largest game through the built server, before 200 spectators, and checks its chain values and how many slips its review has. Chain values are also compared with the published ones for Kayles, Dawson's Kayles and Nim.
+For the first four, a random crowd types into both the server and a plain version of it that searches every game, and every word that they read has to match, during a shutdown too, and as time passes. Those games have at most 11 dolls. A script plays the largest game through the built server, before 200 spectators, and checks its chain values and how many slips its review has. It also lets both time limits run out on the real clock. Chain values are also compared with the published ones for Kayles, Dawson's Kayles and Nim.
 
 ## What's checked at run time
 

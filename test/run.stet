@@ -1,5 +1,5 @@
-// Runs the built server, for what a simulation can't show: real sockets and real sizes. It plays
-// the longest game there is, under the widest treaty, before a crowd.
+// Runs the built server, for what a simulation can't show: real sockets, sizes and time. It plays
+// the longest game there is, under the widest treaty, before a crowd, and lets both limits run out.
 // The program's path is in PROGRAM, and a free port is in PORT.
 import exec
 import net
@@ -111,14 +111,33 @@ fn play_longest_game(port: net.Port) {
   }
 }
 
-fn main() {
+// Nobody types after the join, so only the real clock can end the duel and then the connections.
+fn fall_silent(port: net.Port) {
+  var ann = Client(port, "ann"), bob = Client(port, "bob")
+  _ = ann.say("host 3", "join ann")
+  start = Clock.monotonic()
+  _ = bob.say("join ann", "Each turn has 1 second.")
+  _ = bob.read_until("ann runs out of time, so bob wins by forfeit.")
+  if Clock.monotonic() - start < 1s { panic("the turn ended early") }
+
+  _ = ann.read_until("you've been idle too long")
+  if Clock.monotonic() - start < 6s { panic("the silence didn't count from the end of the duel") }
+}
+
+fn with_server<E>(options: Str, session: fn(net.Port) fails E) {
   program = Env.get("PROGRAM") else panic("PROGRAM isn't set")
   port = settings.port("PORT") else panic("PORT isn't set")
-  command = exec.any_program(program, ["--listen", "127.0.0.1:{port}"])
+  command =
+    exec.any_program(program, "--listen 127.0.0.1:{port} {options}".words().map(word => Text(word)))
   :started(server) = exec.start(command, exec.Start { output: :pipe, error: :inherit })
     else panic("the server didn't start")
   if Exec.stream(server, :output)?.next() is none { panic("the server didn't start") }
 
-  play_longest_game(port)
+  session(port)
   if exec.stop(server, :term, 10s) is not :exited(0) { panic("the server didn't stop cleanly") }
+}
+
+fn main() {
+  with_server("", play_longest_game)
+  with_server("--turn 1 --idle 5", fall_silent)
 }
