@@ -84,7 +84,7 @@ The server first decides what to tell someone, as a *notice*, and then puts that
 
 These take the time as it's given to them.
 - A duel has a clock exactly when both seats are taken. The join and each accepted move start a whole turn, and no other accepted command, or anything at another duel, changes it.
-- When a duel's clock is looked at, the game ends exactly if that turn has lasted its whole length. The loser is never a player who was waiting for their opponent. No clock is looked at once a shutdown has been seen.
+- When a duel's clock is looked at, the game ends exactly if that turn has lasted its whole length. The loser is never a player who was waiting for their opponent. Before each such ending, the server checks that no shutdown has begun.
 - When someone is considered for dropping as idle, they're dropped exactly if they aren't at a duel that has both players, and their silence has lasted the limit. That ends no game that has both players, and nobody is considered while they have notices to collect.
 
 ## What's only tested

@@ -375,7 +375,7 @@ pub fn Hall.duels_due(self, now: MonotonicTime) -> List<Name> {
 pub fn Hall.check_clock(edit self, edit tx: Tx, host: Name, now: MonotonicTime) {
   claim @keeps_other_duels(old self, host)
   claim if (old self).has_waited_a_turn(host, now) {
-    @duels.get(host) is none
+    @duels.get(host) is none and Game.time_out called
   } else {
     @keeps_game(old self, host)
   }
