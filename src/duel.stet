@@ -10,28 +10,26 @@ import ./verdict
 // The duel's wait for one draft, choice or tear.
 pub data Turn { began: MonotonicTime, is_warned: Bool = false }
 
-// There's no chooser, and no turn, until someone joins.
+// There's no guest, and no turn, until someone joins.
 pub data Duel {
-  drafter: Name,
-  chooser: Name? = none,
+  host: Name,
+  guest: Name? = none,
   spectators: List<Name> = [],
   game: Game,
   turn: Turn? = none,
 }
 
-pub fn Duel.players(self) -> Players? { Players { drafter: @drafter, chooser: try @chooser } }
+pub fn Duel.players(self) -> Players? { Players { drafter: @host, chooser: try @guest } }
 
-pub spec fn Duel.seats(self, who: Name) -> Bool { @drafter == who or @chooser == who }
+pub spec fn Duel.seats(self, who: Name) -> Bool { @host == who or @guest == who }
 
-spec fn Duel.is_between(self, players: Players) -> Bool {
-  players.drafter == @drafter and players.chooser == @chooser
-}
+spec fn Duel.is_between(self, players: Players) -> Bool { @players() == players }
 
 // Whether a notice is true of this duel as it stands. Every kind is listed, so that whoever adds
 // one has to say what it may hold.
 pub spec fn Duel.may_tell(self, notice: Notice) -> Bool {
   match notice {
-    :waiting(host, board) => host == @drafter and @chooser is none and identical(board, @game.board)
+    :waiting(host, board) => host == @host and @guest is none and identical(board, @game.board)
     :scene(scene) => @is_between(scene.players)
       and identical(scene.board, @game.board)
       and identical(scene.treaty, @game.treaty)
@@ -41,7 +39,7 @@ pub spec fn Duel.may_tell(self, notice: Notice) -> Bool {
     :verdict(players, told) => @is_between(players) and identical(some(told), verdict.of(@game))
     :review(players, told) => @is_between(players) and identical(some(told), review.of(@game))
     :began(players, _) | :played(players, _, _) => @is_between(players)
-    :called_off(host) | :watching(host) => host == @drafter
+    :called_off(host) | :watching(host) => host == @host
     :greeting | :help | :refused(_) | :duels(_, _) | :time_is_short | :in_lobby => true
   }
 }
@@ -50,10 +48,8 @@ pub spec fn Duel.may_tell(self, notice: Notice) -> Bool {
 // choose, so anyone else's could spell out a verdict.
 pub spec fn Duel.names_only_players(self, notice: Notice) -> Bool {
   match notice {
-    :duels(listed, _) => every duel in listed {
-      duel.drafter == @drafter and duel.chooser == @chooser
-    }
-    :waiting(host, _) | :called_off(host) | :watching(host) => host == @drafter
+    :duels(listed, _) => every duel in listed { duel.host == @host and duel.guest == @guest }
+    :waiting(host, _) | :called_off(host) | :watching(host) => host == @host
     :scene(scene) => @is_between(scene.players)
     :began(players, _) | :played(players, _, _) | :verdict(players, _) | :review(players, _) =>
       @is_between(players)
@@ -62,14 +58,14 @@ pub spec fn Duel.names_only_players(self, notice: Notice) -> Bool {
 }
 
 pub fn Duel.everyone(self) -> List<Name> {
-  var names: List<Name> = [@drafter]
-  if @chooser is some(chooser) { names.push(chooser) }
+  var names: List<Name> = [@host]
+  if @guest is some(guest) { names.push(guest) }
   names + @spectators
 }
 
 // The duel as it stands.
 pub fn Duel.view(self) -> Notice {
-  players = @players() else return :waiting(@drafter, @game.board)
+  players = @players() else return :waiting(@host, @game.board)
   :scene(Scene { players, board: @game.board, treaty: @game.treaty, phase: @game.phase })
 }
 

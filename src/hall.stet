@@ -35,19 +35,19 @@ pub type Hall {
     }
   }
   claim every host: Name {
-    if @duels.get(host) is some(duel) { duel.drafter == host }
+    if @duels.get(host) is some(duel) { duel.host == host }
   }
 
   // Nothing is drafted until two people are seated.
   claim every host: Name {
     if @duels.get(host) is some(duel) {
-      duel.chooser != host and (duel.chooser is not none or duel.game.phase is :drafting)
+      duel.guest != host and (duel.guest is not none or duel.game.phase is :drafting)
     }
   }
 
   // A clock runs exactly when both seats are taken. Only a join or a move starts it again.
   claim every host: Name {
-    if @duels.get(host) is some(duel) { (duel.turn is none) == (duel.chooser is none) }
+    if @duels.get(host) is some(duel) { (duel.turn is none) == (duel.guest is none) }
   }
   claim every pub method except [join, play] {
     every host: Name { @keeps_clock(old self, host) }
@@ -73,7 +73,7 @@ pub type Hall {
 pub spec fn Hall.follows(self, earlier: Hall) -> Bool {
   every host: Name {
     if earlier.duels.get(host) is some(before) and @duels.get(host) is some(duel) {
-      duel.game.follows(before.game) and (before.chooser is none or duel.chooser == before.chooser)
+      duel.game.follows(before.game) and (before.guest is none or duel.guest == before.guest)
     }
   }
 }
@@ -119,7 +119,7 @@ spec fn Hall.has_waited_a_turn(self, host: Name, now: MonotonicTime) -> Bool {
 spec fn Hall.is_at_a_game(self, who: Name) -> Bool {
   role_in(@members, who) is some(:seated(host) | :watching(host))
     and @duels.get(host) is some(duel)
-    and duel.chooser is not none
+    and duel.guest is not none
 }
 
 spec fn Hall.keeps_other_duels(self, earlier: Hall, host: Name) -> Bool {
@@ -132,7 +132,7 @@ spec fn Hall.keeps_other_duels(self, earlier: Hall, host: Name) -> Bool {
 pub spec fn Hall.allows(self, who: Name, action: Action) -> Bool {
   role_in(@members, who) is some(:seated(host))
     and @duels.get(host) is some(duel)
-    and duel.chooser is not none
+    and duel.guest is not none
     and duel.game.allows(if who == host { :drafter } else { :chooser }, action)
 }
 
@@ -156,7 +156,7 @@ spec fn Hall.may_tell(self, who: Name, notice: Notice) -> Bool {
     some(:seated(host)) => @duels.get(host) is some(duel)
       and duel.may_tell(notice)
       and notice is not :verdict(_, _)
-      and (duel.chooser is none or duel.names_only_players(notice))
+      and (duel.guest is none or duel.names_only_players(notice))
     some(:watching(host)) => @duels.get(host) is some(duel) and duel.may_tell(notice)
     some(:in_lobby) | none =>
       notice is not :waiting(_, _) | :scene(_) | :tears(_) | :verdict(_, _) | :review(_, _)
@@ -252,7 +252,7 @@ pub fn Hall.is_idle(self, who: Name, now: MonotonicTime) -> Bool {
   if now - member.quiet_since < Duration.from_seconds(@limits.idle) { return false }
   match member.role {
     :in_lobby => true
-    :seated(host) | :watching(host) => @duels.at(host).chooser is none
+    :seated(host) | :watching(host) => @duels.at(host).guest is none
   }
 }
 
@@ -273,7 +273,7 @@ pub fn Hall.dismiss_if_idle(edit self, edit tx: Tx, who: Name, now: MonotonicTim
   // Dropping someone costs nobody a game.
   claim @keeps_games_of_others(old self, who)
   claim every host: Name {
-    if (old @duels).get(host) is some(duel) and duel.chooser is not none {
+    if (old @duels).get(host) is some(duel) and duel.guest is not none {
       @keeps_game(old self, host)
     }
   }
@@ -285,7 +285,7 @@ pub fn Hall.dismiss_if_idle(edit self, edit tx: Tx, who: Name, now: MonotonicTim
 
 // A player who has an opponent isn't told, since a host's name could carry a hint.
 pub fn Hall.list_duels(edit self, edit tx: Tx, who: Name) fails Refusal {
-  if @role_of(who) is :seated(host) and @duels.at(host).chooser is not none {
+  if @role_of(who) is :seated(host) and @duels.at(host).guest is not none {
     fail Refusal.already_seated
   }
 
@@ -297,8 +297,8 @@ fn Hall.listing(self) -> Notice {
   claim result is :duels(_, _)
 
   var all = List<Listed>()
-  @duels.each((_, duel) => all.push(Listed { drafter: duel.drafter, chooser: duel.chooser }))
-  all.sort_by(duel => (duel.chooser is not none, duel.drafter[..]))
+  @duels.each((_, duel) => all.push(Listed { host: duel.host, guest: duel.guest }))
+  all.sort_by(duel => (duel.guest is not none, duel.host[..]))
   listed = all.first_items(max_listed)
   :duels(listed, all.size - listed.size)
 }
@@ -312,7 +312,7 @@ pub fn Hall.host(edit self, edit tx: Tx, who: Name, deal: Deal, now: MonotonicTi
   if @role_of(who) is :seated(_) { fail Refusal.already_seated }
   @get_up(edit tx, who, now)
   @members.at_to_edit(who).move_to(:seated(who))
-  @duels.put(who, Duel { drafter: who, game: Game(deal) })
+  @duels.put(who, Duel { host: who, game: Game(deal) })
   @show_change(edit tx, who, now)
 }
 
@@ -322,10 +322,10 @@ pub fn Hall.join(edit self, edit tx: Tx, who: Name, host: Name, now: MonotonicTi
   }
 
   if @role_of(who) is :seated(_) { fail Refusal.already_seated }
-  if @duels.at(@duel_played_by(host)).chooser is not none { fail Refusal.seats_taken }
+  if @duels.at(@duel_played_by(host)).guest is not none { fail Refusal.seats_taken }
   @get_up(edit tx, who, now)
   @members.at_to_edit(who).move_to(:seated(host))
-  @duels.at_to_edit(host).chooser = who
+  @duels.at_to_edit(host).guest = who
   @duels.at_to_edit(host).turn = Turn { began: now }
   @announce(edit tx, host, :began(Players { drafter: host, chooser: who }, @limits.turn))
   @show_change(edit tx, host, now)
@@ -434,7 +434,7 @@ pub fn Hall.get_up(edit self, edit tx: Tx, who: Name, now: MonotonicTime) {
   claim every host: Name {
     if role_in(old @members, who) != :seated(host) and (old @duels).get(host) is some(before) {
       @duels.get(host) is some(duel)
-        and duel.chooser == before.chooser
+        and duel.guest == before.guest
         and identical(duel.game, before.game)
     } else {
       @duels.get(host) is none

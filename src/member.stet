@@ -2,7 +2,7 @@
 import ./name { Name }
 import ./notice { Notice }
 
-// A duel goes by the name of its host, who is its drafter.
+// A duel goes by the name of its host, who started it.
 pub type Role = in_lobby | seated(host: Name) | watching(host: Name)
 
 // The outbox is emptied before each of the member's commands is read, and only their own duel adds

@@ -20,8 +20,8 @@ pub fn Players.seat_of(self, who: Name) -> Seat {
   if who == @drafter { :drafter } else { :chooser }
 }
 
-// A duel as the lobby lists it. It has no chooser until someone joins.
-pub data Listed { drafter: Name, chooser: Name? }
+// A duel as the lobby lists it. It has no guest until someone joins.
+pub data Listed { host: Name, guest: Name? }
 
 // What anyone at a duel can see.
 pub data Scene { players: Players, board: Board, treaty: Treaty, phase: Phase }

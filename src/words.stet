@@ -93,9 +93,9 @@ fn duels(listed: [Listed], unlisted: Int) -> Text {
 
   var text = "Duels:\n"
   for duel in listed {
-    text.add(match duel.chooser {
-      none => "  {duel.drafter} is waiting for an opponent: join {duel.drafter}\n"
-      some(chooser) => "  {duel.drafter} is playing {chooser}: watch {duel.drafter}\n"
+    text.add(match duel.guest {
+      none => "  {duel.host} is waiting for an opponent: join {duel.host}\n"
+      some(guest) => "  {duel.host} is playing {guest}: watch {duel.host}\n"
     })
   }
 
