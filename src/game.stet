@@ -97,7 +97,7 @@ pub spec fn can_tear(board: Board, treaty: Treaty) -> Bool {
   any tear: Tear { board.is_legal(treaty, tear) }
 }
 
-fn is_stuck(board: Board, treaty: Treaty) -> Bool {
+pub fn is_stuck(board: Board, treaty: Treaty) -> Bool {
   claim result == not can_tear(board, treaty)
 
   tears = board.legal_tears(treaty)
