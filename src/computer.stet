@@ -2,7 +2,7 @@
 import ./board { Board, Tear }
 import ./game { Seat, can_tear, is_stuck }
 import ./grundy { Values }
-import ./treaty { Treaty }
+import ./treaty { Clause, Place, Treaty }
 
 pub type Level = easy | normal | hard
 
@@ -19,6 +19,28 @@ fn Level.plays_to_win(self, board: Board) -> Bool {
 fn pick<T: Copy>(preferred: [T], all: [T]) -> T {
   choices = if preferred.is_empty() { all } else { preferred }
   choices[Random.below(choices.size)]
+}
+
+// Every treaty of two to four terms, from `end` and `middle` with sizes 1 to 4.
+fn short_treaties() -> List<Treaty> {
+  var subsets: List<List<Clause>> = [[]]
+  for place in [Place.end, :middle] {
+    for size in 1..=4 {
+      subsets += subsets.map(terms => terms + [Clause { place, size }])
+    }
+  }
+
+  subsets.filter(terms => 2 <= terms.size <= 4).map(terms => Treaty(terms))
+}
+
+// Their chain values are worked out at build time, since a draft looks at them all.
+const drafts: List<Values> = short_treaties().map(treaty => Values(treaty))
+
+// Most treaties favor whoever starts, so a coin says whether this one is to.
+fn draft(board: Board) -> Treaty {
+  favors_starter = Random.below(2) == 0
+  playable = drafts.filter(values => not is_stuck(board, values.treaty))
+  pick(playable.filter(values => values.is_winning(board) == favors_starter), playable).treaty
 }
 
 // Returns the seat that's to start. The computer is the chooser.

@@ -1,5 +1,5 @@
 import ./board { Deal }
-import ./treaty { Clause, Length }
+import ./treaty { Length }
 
 fn ends(sizes: [Length]) -> Treaty { Treaty(sizes.map(size => Clause { place: :end, size })) }
 
@@ -44,4 +44,34 @@ test "normal is easy above 10 dolls, counting those that can't be torn, and then
 test "normal counts the dolls that are left, and not those that were dealt" {
   board = Board([11]).after(Tear { first: 1, last: 1 })
   expect Level.normal.plays_to_win(board) and not Level.normal.plays_to_win(Board([11]))
+}
+
+test "a draft has two to four short terms, and permits a tear" (deal: Deal) {
+  board = Board(each(deal, [1], [2], [1, 1], [5, 5], List.filled(9, 20)))
+  treaty = draft(board)
+  expect 2 <= treaty.clauses.size <= 4 and not board.legal_tears(treaty).is_empty()
+  expect treaty.clauses.all(clause => clause.place is :end | :middle and clause.size <= 4)
+}
+
+test "any such treaty may be drafted" {
+  board = Board([6, 6])
+  expect Set.of(List.filled_by(4000, _ => draft(board).clauses)).size == 28 + 56 + 70
+}
+
+test "every deal of three chains of 4 to 11 has treaties that favor either starter" {
+  for a in 4..=11 {
+    for b in a..=11 {
+      for c in b..=11 {
+        board = Board([a, b, c])
+        playable = drafts.filter(values => not is_stuck(board, values.treaty))
+        expect 0 < playable.count(values => values.is_winning(board)) < playable.size
+      }
+    }
+  }
+}
+
+test "going first is right after about half of the drafts" {
+  board = Board([4, 7, 9])
+  treaties = List.filled_by(1000, _ => draft(board))
+  expect 400 <= treaties.count(treaty => Values(treaty).is_winning(board)) <= 600
 }
