@@ -61,6 +61,9 @@ pub type Hall {
     every host: Name { @keeps_game(old self, host) }
   }
 
+  // Nobody can pass for the computer.
+  claim not @members.has(name.computer)
+
   // A name is held until its own connection gives it up, so no second one can read its outbox.
   claim every method except [exit] {
     every who: Name {
@@ -220,9 +223,10 @@ fn Hall.role_of(self, who: Name) -> Role { @members.at(who).role }
 
 // Returns false if the name is taken.
 pub fn Hall.enter(edit self, edit tx: Tx, who: Name, now: MonotonicTime) -> Bool {
-  claim result == not (old @members).has(who) and @members.has(who)
+  claim result == (who != name.computer and not (old @members).has(who))
+  claim if result { @members.has(who) }
 
-  if @members.has(who) { return false }
+  if who == name.computer or @members.has(who) { return false }
   @members.put(who, Member(now))
   @tell(edit tx, who, :greeting)
   @tell(edit tx, who, @listing())

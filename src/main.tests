@@ -53,6 +53,14 @@ test "a name belongs to one connection, until that ends" with scenarios {
   })
 }
 
+test "nobody can take the computer's name" with scenarios {
+  with_server(() => {
+    reply = say("a", each("computer", "Computer", " COMPUTER "))
+    expect reply.ends_with("Sorry: that name is taken. What's your name?\n")
+    expect say("a", "cat").starts_with("Hello, cat.")
+  })
+}
+
 test "only one of the people who ask for a name at once gets it" with scenarios {
   with_server(() => {
     replies = simulate(only: [], () => tasks.map_index(3, i => say("client-{i}", "ann")))

@@ -5,6 +5,9 @@ pub const max_size = 20
 // Other people see a name, so it has nothing that could pass for the server's own words.
 pub type Name = Text where is_name(it)
 
+// What the computer is called. No member may have this name.
+pub const computer: Name = "computer"
+
 fn is_name(text: Str) -> Bool {
   1 <= text.size <= max_size and text.bytes.all(byte => byte is 'a'..='z' | '0'..='9' | '_' | '-')
 }
