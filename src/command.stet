@@ -1,5 +1,6 @@
 // Reads the lines that a member types.
 import ./board { Deal, Doll, Tear }
+import ./computer { Computer, Level }
 import ./game { Action }
 import ./name { Name }
 import ./refusal { Refusal }
@@ -9,6 +10,7 @@ pub type Command =
   | help
   | duels
   | host(Deal?)  // With no deal, the server makes one up.
+  | solo(Computer, Deal?)
   | join(Name)
   | watch(Name)
   | play(Action)
@@ -27,6 +29,7 @@ pub fn parse(line: Str) -> Command? fails Refusal {
     ["duels"] => :duels
     ["host"] => :host(none)
     ["host", ..] => :host(parse_deal(words[1..]) else fail Refusal.bad_deal)
+    ["solo", ..] => parse_solo(words[1..]) else fail Refusal.bad_solo
     ["join", who] => :join(name.parse(who) else fail Refusal.no_such_duel)
     ["watch", who] => :watch(name.parse(who) else fail Refusal.no_such_duel)
     ["draft", ..] => :play(:draft(parse_treaty(words[1..]) else fail Refusal.bad_treaty))
@@ -47,6 +50,22 @@ fn parse_deal(words: [Str]) -> Deal? {
   var sizes = List<Length>()
   for word in words { sizes.push(try parse_length(word)) }
   Deal.of(sizes)
+}
+
+// Reads "[draft] [LEVEL] [SIZES]".
+fn parse_solo(words: [Str]) -> Command? {
+  var rest = words, opponent = Computer { seat: :drafter, level: :normal }
+  if rest is ["draft", ..] {
+    opponent.seat = :chooser
+    rest = rest[1..]
+  }
+
+  if rest is [word, ..] and Level.from_name(word) is some(level) {
+    opponent.level = level
+    rest = rest[1..]
+  }
+
+  :solo(opponent, if rest.is_empty() { none } else { try parse_deal(rest) })
 }
 
 // Each place is followed by its sizes, as in "end 1 2 middle 3".

@@ -1,3 +1,5 @@
+import ./game { Seat }
+
 test "case and spacing don't matter" {
   expect parse("  JOIN \t Ann ") == :join("ann")
   expect parse(" ") is none
@@ -9,6 +11,28 @@ test "a deal is 1 to 9 chains of 1 to 20 dolls" {
   expect parse("host{" 20".repeat(9)}") is some(:host(some(_)))
   sizes = each(" 0", " 21", " -3", " 4 x", " 99999999999999999999", " 1".repeat(10))
   expect parse("host{sizes}") fails :bad_deal
+}
+
+test "solo takes draft, a level and a deal, in that order, and needs none of them" {
+  (draft, seat) = each(("", Seat.drafter), ("Draft", Seat.chooser))
+  (word, level) = each(("", Level.normal), ("easy", :easy), ("normal", :normal), ("HARD", :hard))
+  expect parse("solo {draft} {word}") == :solo(Computer { seat, level }, none)
+  expect parse("solo {draft} {word} 1, 20") == :solo(Computer { seat, level }, [1, 20])
+}
+
+test "any other solo is refused" {
+  bad = each(
+    "expert",
+    "hard draft",
+    "draft draft",
+    "easy hard",
+    "5 hard",
+    "5 draft",
+    "21",
+    "0",
+    "1 ".repeat(10),
+  )
+  expect parse("solo {bad}") fails :bad_solo
 }
 
 test "a treaty is places, each followed by its sizes" {
@@ -33,5 +57,5 @@ test "a tear is a doll, a range, or a run of neighbors" {
 }
 
 test "no line panics" (verb: Text, rest: Text) {
-  _ = parse("{each(verb, "host", "join", "draft", "tear")} {rest}") catch _ { none }
+  _ = parse("{each(verb, "host", "solo", "join", "draft", "tear")} {rest}") catch _ { none }
 }

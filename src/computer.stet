@@ -1,10 +1,24 @@
 // How the computer plays.
 import ./board { Board, Tear }
-import ./game { Seat, can_tear, is_stuck }
+import ./game { Action, Game, Seat, can_tear, is_stuck }
 import ./grundy { Values }
 import ./treaty { Clause, Place, Treaty }
 
 pub type Level = easy | normal | hard
+
+// The computer, as one duel's opponent.
+pub data Computer { seat: Seat, level: Level }
+
+// Returns its draft, choice or tear, or none if it isn't its turn.
+pub fn Computer.action(self, game: Game) -> Action? {
+  if game.awaited() != @seat { return none }
+  match game.phase {
+    :drafting => :draft(draft(game.board))
+    :choosing => :choose(choose(@level, game.board, game.treaty))
+    :tearing(_) => :tear(tear(@level, game.board, game.treaty))
+    :won(_) | :forfeited(_) | :timed_out(_) => none
+  }
+}
 
 // Whether it plays to win from this position. Dolls that can't be torn count too.
 fn Level.plays_to_win(self, board: Board) -> Bool {

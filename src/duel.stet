@@ -2,7 +2,7 @@
 import ./board { runs_left_to_right, Tear }
 import ./game { Game }
 import ./name { Name }
-import ./notice { Notice, Players, Scene }
+import ./notice { Guest, Notice, Players, Scene }
 import ./review
 import ./time_limits { Seconds, warning_seconds }
 import ./verdict
@@ -13,15 +13,24 @@ pub data Turn { began: MonotonicTime, is_warned: Bool = false }
 // There's no guest, and no turn, until someone joins.
 pub data Duel {
   host: Name,
-  guest: Name? = none,
+  guest: Guest? = none,
   spectators: List<Name> = [],
   game: Game,
   turn: Turn? = none,
 }
 
-pub fn Duel.players(self) -> Players? { Players { drafter: @host, chooser: try @guest } }
+pub fn Duel.players(self) -> Players? {
+  match try @guest {
+    :person(guest) => Players { drafter: @host, chooser: guest }
+    :computer(opponent) if opponent.seat is :chooser => Players {
+      drafter: @host,
+      chooser: name.computer,
+    }
+    :computer(_) => Players { drafter: name.computer, chooser: @host }
+  }
+}
 
-pub spec fn Duel.seats(self, who: Name) -> Bool { @host == who or @guest == who }
+pub spec fn Duel.seats(self, who: Name) -> Bool { @host == who or @guest == :person(who) }
 
 spec fn Duel.is_between(self, players: Players) -> Bool { @players() == players }
 
@@ -39,6 +48,7 @@ pub spec fn Duel.may_tell(self, notice: Notice) -> Bool {
     :verdict(players, told) => @is_between(players) and identical(some(told), verdict.of(@game))
     :review(players, told) => @is_between(players) and identical(some(told), review.of(@game))
     :began(players, _) | :played(players, _, _) => @is_between(players)
+    :computer_level(level) => @guest is some(:computer(opponent)) and opponent.level == level
     :called_off(host) | :watching(host) => host == @host
     :greeting | :help | :refused(_) | :duels(_, _) | :time_is_short | :in_lobby => true
   }
@@ -53,13 +63,15 @@ pub spec fn Duel.names_only_players(self, notice: Notice) -> Bool {
     :scene(scene) => @is_between(scene.players)
     :began(players, _) | :played(players, _, _) | :verdict(players, _) | :review(players, _) =>
       @is_between(players)
-    :greeting | :help | :refused(_) | :tears(_) | :time_is_short | :in_lobby => true
+    :greeting | :help | :refused(_) | :computer_level(_) | :tears(_) | :time_is_short | :in_lobby =>
+      true
   }
 }
 
+// The people at the duel. The computer is sent nothing.
 pub fn Duel.everyone(self) -> List<Name> {
   var names: List<Name> = [@host]
-  if @guest is some(guest) { names.push(guest) }
+  if @guest is some(:person(guest)) { names.push(guest) }
   names + @spectators
 }
 

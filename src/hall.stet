@@ -3,8 +3,9 @@
 import shared_state { SharedState, Table, Tx, Visitor }
 import tasks
 import ./board { Deal }
+import ./computer { Computer }
 import ./duel { Duel, Turn }
-import ./game { Action, Game, can_tear }
+import ./game { Action, Game, Seat, can_tear }
 import ./member { Member, Role }
 import ./name { Name }
 import ./notice { Listed, Notice, Players }
@@ -41,7 +42,7 @@ pub type Hall {
   // Nothing is drafted until two people are seated.
   claim every host: Name {
     if @duels.get(host) is some(duel) {
-      duel.guest != host and (duel.guest is not none or duel.game.phase is :drafting)
+      duel.guest != :person(host) and (duel.guest is not none or duel.game.phase is :drafting)
     }
   }
 
@@ -320,6 +321,26 @@ pub fn Hall.host(edit self, edit tx: Tx, who: Name, deal: Deal, now: MonotonicTi
   @show_change(edit tx, who, now)
 }
 
+pub fn Hall.solo(
+  edit self,
+  edit tx: Tx,
+  who: Name,
+  opponent: Computer,
+  deal: Deal,
+  now: MonotonicTime,
+) fails Refusal {
+  if @role_of(who) is :seated(_) { fail Refusal.already_seated }
+  @get_up(edit tx, who, now)
+  @members.at_to_edit(who).move_to(:seated(who))
+  duel = Duel { host: who, guest: :computer(opponent), game: Game(deal), turn: Turn { began: now } }
+  players = duel.players() else panic("both seats are taken")
+  @duels.put(who, duel)
+  @announce(edit tx, who, :began(players, @limits.turn))
+  @announce(edit tx, who, :computer_level(opponent.level))
+  @show_change(edit tx, who, now)
+  @let_computer_play(edit tx, who, now)
+}
+
 pub fn Hall.join(edit self, edit tx: Tx, who: Name, host: Name, now: MonotonicTime) fails Refusal {
   claim if succeeds {
     (old @duels).get(host)?.turn is none and @starts_turn(old self, host, now)
@@ -329,7 +350,7 @@ pub fn Hall.join(edit self, edit tx: Tx, who: Name, host: Name, now: MonotonicTi
   if @duels.at(@duel_played_by(host)).guest is not none { fail Refusal.seats_taken }
   @get_up(edit tx, who, now)
   @members.at_to_edit(who).move_to(:seated(host))
-  @duels.at_to_edit(host).guest = who
+  @duels.at_to_edit(host).guest = :person(who)
   @duels.at_to_edit(host).turn = Turn { began: now }
   @announce(edit tx, host, :began(Players { drafter: host, chooser: who }, @limits.turn))
   @show_change(edit tx, host, now)
@@ -359,7 +380,33 @@ pub fn Hall.play(edit self, edit tx: Tx, who: Name, action: Action, now: Monoton
 
   :seated(host) = @role_of(who) else fail Refusal.not_seated
   players = @duels.at(host).players() else fail Refusal.no_opponent_yet
-  seat = players.seat_of(who)
+  @make_move(edit tx, host, players.seat_of(who), action, now)
+  @let_computer_play(edit tx, host, now)
+}
+
+// The computer moves in the same change that gives it the turn, so nobody ever finds a duel waiting
+// for it. If it chooses to go first, it has two turns in a row.
+fn Hall.let_computer_play(edit self, edit tx: Tx, host: Name, now: MonotonicTime) {
+  loop {
+    duel = @duels.get(host) else return
+    some(:computer(opponent)) = duel.guest else return
+    action = opponent.action(duel.game) else return
+    @make_move(edit tx, host, opponent.seat, action, now) catch _ {
+      panic("the computer keeps the rules")
+    }
+  }
+}
+
+// A person's move and the computer's are checked and shown alike.
+fn Hall.make_move(
+  edit self,
+  edit tx: Tx,
+  host: Name,
+  seat: Seat,
+  action: Action,
+  now: MonotonicTime,
+) fails Refusal {
+  players = @duels.at(host).players() else panic("both seats are taken")
   @duels.at_to_edit(host).game.play(seat, action)
   @duels.at_to_edit(host).turn = Turn { began: now }
   @announce(edit tx, host, :played(players, seat, action))

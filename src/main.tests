@@ -884,7 +884,8 @@ test "a waiting host is dropped too, which calls off their duel" with scenarios 
     _ = say("cat", "watch eve")
     expect is_dropped_as_idle("dan") and is_dropped_as_idle("eve") and 1.8s < since(start) < 2.5s
     expect receive("cat") == "eve calls off the duel.\n{in_lobby}"
-    expect say("newcomer", "dan").ends_with("There are no duels. Type host to start one.\n")
+    expect say("newcomer", "dan")
+      .ends_with("There are no duels. Type host to start one, or solo to play the computer.\n")
 
     // cat's silence counts from the end of that duel.
     expect receive_until("cat", start, 3.8s) == "" and is_dropped_as_idle("cat")
@@ -960,5 +961,93 @@ test "a spectator who is far behind reads the result before being dropped as idl
     wait(5s)
     seen = receive("cat")
     expect seen.contains("ann wins by forfeit.") and seen.ends_with(in_lobby + idle_too_long)
+  })
+}
+
+// The lines that start with any of these, in order.
+fn lines_starting(text: Str, starts: [Str]) -> List<Text> {
+  text.lines().filter(line => starts.any(start => line.starts_with(start))).map(line => Text(line))
+}
+
+test "the computer's moves are shown and judged as a person's are" with scenarios {
+  with_server(() => {
+    sign_in(["ann", "cat"])
+    opening = say("ann", "solo draft hard 5 4")
+    expect opening.lines().first_items(3) == [
+      "computer sits down against ann.",
+      "Each turn has 180 seconds.",
+      "The computer's level is hard.",
+    ]
+
+    expect say("cat", "watch ann").starts_with("You're watching ann's duel.\n")
+    ann = say("ann", "draft end 2 middle 1")
+    cat = receive("cat")
+    for seen in [ann, cat] {
+      expect lines_starting(seen, ["computer", "It's computer"]) == [
+        "computer is choosing who starts.",
+        "computer chooses to go first.",
+        "It's computer's tear.",
+        "computer tears 3.",
+      ]
+    }
+
+    expect ann.ends_with("Your tear.\n")
+    expect not (opening + ann).contains("Verdict") and not (opening + ann).contains("values")
+    expect lines_starting(cat, ["Verdict"]) == [
+      "Verdict: computer should win, by going first.",
+      "Verdict: computer should win, by tearing 3.",
+      "Verdict: computer should win, whatever ann tears.",
+    ]
+
+    ending = "ann leaves, so computer wins by forfeit.\n\n"
+      + "No turning points: computer chose well and never slipped.\n{in_lobby}"
+    expect say("ann", "leave") == ending and receive("cat") == ending
+  })
+}
+
+test "the computer moves before the next line is carried out" with scenarios {
+  with_server(() => {
+    sign_in(["ann"])
+    seen = say("ann", "solo draft hard 3\ndraft end 1 2\ntear 1")
+    expect lines_starting(seen, [
+      "Sorry", "computer chooses", "ann tears", "computer tears", "No tear", "You're",
+    ])
+      == [
+        "computer chooses to let ann go first.",
+        "ann tears 1.",
+        "computer tears 2-3.",
+        "No tear is left, so computer wins!",
+        "You're back in the lobby.",
+      ]
+  })
+}
+
+test "a duel with the computer is a full one, under the person's name" with scenarios {
+  with_server(() => {
+    expect say("cat", "cat")
+      .ends_with("There are no duels. Type host to start one, or solo to play the computer.\n")
+    expect say("cat", "help").contains("solo draft hard 5 7 9")
+    sign_in(["ann", "bob"])
+    _ = say("ann", "solo hard")
+    _ = say("bob", "solo draft easy")
+    listing = "Duels:\n  ann is playing computer (hard): watch ann\n"
+      + "  bob is playing computer (easy): watch bob\n"
+    expect say("cat", "duels") == listing
+    expect say("cat", "join ann") == "Sorry: both seats are taken.\n"
+    for line in ["watch computer", "join computer"] {
+      expect say("cat", line) == "Sorry: nobody of that name is playing. Type duels for the list.\n"
+    }
+
+    for line in ["solo expert", "solo hard draft", "solo 21"] {
+      refusal = say("cat", line)
+      expect refusal.starts_with("Sorry: ") and refusal.ends_with("as in: solo draft hard 5 7 9\n")
+    }
+
+    for line in ["solo", "duels", "watch bob"] {
+      expect say("ann", line) == "Sorry: you're seated at a duel. Finish it, or leave.\n"
+    }
+
+    expect say("cat", "duels") == listing
+    expect say("cat", "watch ann").starts_with("You're watching ann's duel.\n")
   })
 }

@@ -1,5 +1,6 @@
 // All that a member can be told. These are facts, and words.stet puts them into words.
 import ./board { Board, Tear }
+import ./computer { Computer, Level }
 import ./game { Action, Phase, Seat }
 import ./name { Name }
 import ./refusal { Refusal }
@@ -20,8 +21,11 @@ pub fn Players.seat_of(self, who: Name) -> Seat {
   if who == @drafter { :drafter } else { :chooser }
 }
 
+// Who plays against a duel's host. A person who joins always chooses.
+pub type Guest = person(Name) | computer(Computer)
+
 // A duel as the lobby lists it. It has no guest until someone joins.
-pub data Listed { host: Name, guest: Name? }
+pub data Listed { host: Name, guest: Guest? }
 
 // What anyone at a duel can see.
 pub data Scene { players: Players, board: Board, treaty: Treaty, phase: Phase }
@@ -33,6 +37,7 @@ pub type Notice =
   | duels(listed: List<Listed>, unlisted: Int)
   | waiting(host: Name, board: Board)
   | began(players: Players, turn: Seconds)
+  | computer_level(Level)
   | called_off(host: Name)
   | played(players: Players, seat: Seat, action: Action)
   | time_is_short

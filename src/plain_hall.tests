@@ -117,7 +117,10 @@ fn PlainHall.listing(self) -> Text {
     }
   }
 
-  if @duels.is_empty() { return "There are no duels. Type host to start one.\n" }
+  if @duels.is_empty() {
+    return "There are no duels. Type host to start one, or solo to play the computer.\n"
+  }
+
   "Duels:\n{waiting}{playing}"
 }
 

@@ -4,6 +4,7 @@ pub type Refusal =
   | not_a_command
   | line_too_long
   | bad_deal
+  | bad_solo
   | bad_treaty
   | bad_tear
   | no_such_duel

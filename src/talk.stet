@@ -166,6 +166,7 @@ fn carry_out(edit state: Hall, edit tx: Tx, who: Name, order: Command, now: Mono
     :help => state.tell(edit tx, who, :help)
     :duels => state.list_duels(edit tx, who)
     :host(deal) => state.host(edit tx, who, deal else random_deal(), now)
+    :solo(opponent, deal) => state.solo(edit tx, who, opponent, deal else random_deal(), now)
     :join(host) => state.join(edit tx, who, host, now)
     :watch(player) => state.watch(edit tx, who, player, now)
     :play(action) => state.play(edit tx, who, action, now)

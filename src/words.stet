@@ -18,6 +18,10 @@ const help = """
     duels             list the duels
     host              start a duel on chains that are dealt for you, and draft
     host 5 7 9        the same, on chains of these sizes
+    solo              play the computer, which drafts, and choose who starts
+    solo draft hard 5 7 9
+                      the same, with any of these, in this order: draft, to draft
+                      yourself; easy, normal or hard; the sizes of the chains
     join NAME         sit down against NAME, and choose who starts
     watch NAME        watch NAME's duel, and see who should win
     draft end 2 middle 1 3
@@ -48,6 +52,7 @@ pub fn of(notice: Notice, reader: Name) -> Text {
     :waiting(host, board) => "\n{picture.draw(board)}\nWaiting for someone to type: join {host}\n"
     :began(players, turn) => "{players.chooser} sits down against {players.drafter}.\n"
       + "Each turn has {turn} {if turn == 1 { "second" } else { "seconds" }}.\n"
+    :computer_level(level) => "The computer's level is {level.name}.\n"
     :called_off(host) => "{host} calls off the duel.\n"
     :played(players, seat, action) => "{players.at(seat)} {deed(players, action)}.\n"
     :time_is_short => "You have {warning_seconds} seconds left.\n"
@@ -65,6 +70,9 @@ fn reason(refusal: Refusal) -> Text {
     :not_a_command => "that isn't a command. Type help for the list."
     :line_too_long => "that line is too long."
     :bad_deal => "name 1 to {max_chains} chains of 1 to {max_chain_size} dolls, as in: host 5 7 9"
+    :bad_solo =>
+      "follow solo with any of draft, a level (easy, normal or hard) and 1 to {max_chains} "
+        + "chains of 1 to {max_chain_size} dolls, in that order, as in: solo draft hard 5 7 9"
     :bad_treaty =>
       "follow end, middle or whole with sizes up to {max_chain_size}, as in: draft end 1 2"
     :bad_tear => "name dolls that are side by side, as in: tear 4, or tear 4-6"
@@ -89,13 +97,17 @@ fn reason(refusal: Refusal) -> Text {
 }
 
 fn duels(listed: [Listed], unlisted: Int) -> Text {
-  if listed.is_empty() { return "There are no duels. Type host to start one.\n" }
+  if listed.is_empty() {
+    return "There are no duels. Type host to start one, or solo to play the computer.\n"
+  }
 
   var text = "Duels:\n"
   for duel in listed {
     text.add(match duel.guest {
       none => "  {duel.host} is waiting for an opponent: join {duel.host}\n"
-      some(guest) => "  {duel.host} is playing {guest}: watch {duel.host}\n"
+      some(:person(guest)) => "  {duel.host} is playing {guest}: watch {duel.host}\n"
+      some(:computer(opponent)) =>
+        "  {duel.host} is playing {name.computer} ({opponent.level.name}): watch {duel.host}\n"
     })
   }
 
