@@ -405,8 +405,10 @@ fn run_crowd(edit rng: Rng, steps: Int) -> PlainHall {
       expect say(who, who) == plain.read(who)
     } else {
       line = plain.make_up_line(edit rng, who)
+      reply = say(who, line)
       plain.hear(who, line)
-      expect say(who, line) == plain.read(who)
+      plain.follow_computer(who, reply)
+      expect reply == plain.read(who)
     }
 
     for other in people { expect receive(other) == plain.read(other) }
@@ -442,13 +444,15 @@ test "a player who quits gets their review, as one who leaves does" with scenari
 
 // Runs `meanwhile` once a shutdown has begun, and returns when the server has exited. Someone's
 // unfinished line keeps it going for a few seconds.
-fn shut_down(meanwhile: fn()) {
+fn shut_down<R: Owned>(meanwhile: fn() -> R) -> R {
   sign_in(["slow"])
   _ = send("slow", "lo")
-  _ = tasks.all(send_sigterm, () => {
+  (_, outcome) = tasks.all(send_sigterm, () => {
     _ = tasks.sleep(100ms)
     meanwhile()
   })
+
+  outcome
 }
 
 test "a shutdown that lets one player go first isn't a forfeit" with scenarios {
@@ -463,19 +467,21 @@ test "a shutdown that lets one player go first isn't a forfeit" with scenarios {
 test "a shutdown adds only its goodbye to what a plain hall would send" (seed: u64) with scenarios {
   with_options(no_hurry, () => {
     var rng = random.new(seed)
-    var plain = run_crowd(edit rng, 20), typing = people
+    crowd = run_crowd(edit rng, 20)
+    var typing = people
     rng.shuffle(edit typing)
-    var last_words = List<(Text, Text, Text)>(), sent = Map<Text, Text>()
-    for who in typing {
-      expect send(who, " ") == ""
-      line = plain.make_up_line(edit rng, who)
-      plain.hear(who, line)
-      for other in people { sent.get_or_insert(other, "").add(plain.read(other)) }
-      last_words.push((who, line, sent[who]))
-    }
+    for who in typing { expect send(who, " ") == "" }
 
     shut_down(() => {
-      for (who, line, due) in last_words { expect say(who, line) == due + shutting_down }
+      var plain = copy crowd, last_rng = copy rng, sent = Map.of(people, who => (who, Text("")))
+      for who in typing {
+        line = plain.make_up_line(edit last_rng, who)
+        reply = say(who, line)
+        plain.hear(who, line)
+        plain.follow_computer(who, reply.trim_prefix(sent[who]))
+        for other in people { sent[other].add(plain.read(other)) }
+        expect reply == sent[who] + shutting_down
+      }
     })
   })
 }
@@ -505,8 +511,10 @@ test "those who are idle in a shutdown are sent what a plain hall would send" (s
     var plain = run_crowd(edit rng, 20)
     mover = people[rng.below(people.size)]
     line = plain.make_up_line(edit rng, mover)
-    shut_down(() => { expect say(mover, line).ends_with(shutting_down) })
+    reply = shut_down(() => say(mover, line))
+    expect reply.ends_with(shutting_down)
     plain.hear(mover, line)
+    plain.follow_computer(mover, reply)
     for who in people {
       if who != mover { expect receive(who) == plain.read(who) + shutting_down }
     }

@@ -7,6 +7,7 @@ pub data Refused { why: Text }
 pub data PlainDuel {
   drafter: Text,
   chooser: Text? = none,
+  level: Text? = none,  // if one of the players is the computer
   chains: List<List<Int>>,
   treaty: List<(Text, Int)> = [],  // Each is a place and a size.
   turn: Text? = none,
@@ -30,6 +31,11 @@ fn span(dolls: [Int]) -> Text {
 }
 
 fn PlainDuel.guest(self) -> Text { @chooser else panic("both seats are taken") }
+
+// Whose name the duel goes by.
+pub fn PlainDuel.owner(self) -> Text {
+  if @drafter == "computer" { @guest() } else { @drafter }
+}
 
 pub fn PlainDuel.opponent(self, who: Str) -> Text {
   if who == @drafter { @guest() } else { @drafter }
@@ -140,6 +146,43 @@ pub fn PlainDuel.tear(edit self, who: Str, dolls: [Int]) -> Text {
 
 fn PlainDuel.best_choice(edit self) -> Text {
   if @winning_tears().is_empty() { "second" } else { "first" }
+}
+
+// The computer's move is random, so this finds it in what was really said, and checks that its
+// level allows it. Returns the line that a person would have typed.
+pub fn PlainDuel.computer_line(edit self, said: Str) -> Text {
+  if @treaty.is_empty() { return draft_line(said) }
+
+  is_hard = @level == "hard" or @level == "normal" and @chains.sum(chain => Int(chain.size)) <= 10
+  if @turn is none {
+    choice = if said.starts_with("computer chooses to go first.") { "first" } else { "second" }
+    if is_hard { expect choice == @best_choice() }
+    return choice
+  }
+
+  outcomes = @outcomes(@chains)
+  last_tears = outcomes.filter(it => @outcomes(it.chains).is_empty()).map(it => span(it.dolls))
+  wanted = if is_hard { @winning_tears() } else { last_tears }
+  torn = said.cut('.').0.trim_prefix("computer tears ")
+  expect (if wanted.is_empty() { @legal_tears() } else { wanted }).has(torn)
+  "tear {torn}"
+}
+
+fn draft_line(said: Str) -> Text {
+  terms = said.cut_text("Treaty: tear ").1 else panic("the computer has drafted")
+  var line = "draft", count = 0
+  for clauses in terms.cut('.').0.split(';') {
+    (sizes, place) = clauses.cut_text(" from ")
+    expect place is some("an end" | "the middle")
+    for size in sizes.replace("or", "").words() {
+      expect size is "1" | "2" | "3" | "4"
+      line.add(" {if place == "an end" { "end" } else { "middle" }} {size}")
+      count += 1
+    }
+  }
+
+  expect 2 <= count <= 4
+  line
 }
 
 fn PlainDuel.picture(self) -> Text {

@@ -39,6 +39,22 @@ pub fn PlainHall.hear(edit self, who: Str, line: Str) {
   @obey(who, line) catch Refused(refused) { @tell(who, "Sorry: {refused.why}\n") }
 }
 
+pub fn PlainHall.awaits_computer(self, who: Str) -> Bool {
+  @played_by(who) is some(at) and @duels[at].mover() == "computer"
+}
+
+// Has the computer answer this person's line, with the moves that it made in `reply`, which is all
+// that they've really been sent since they last read.
+pub fn PlainHall.follow_computer(edit self, who: Str, reply: Str) {
+  while @awaits_computer(who) {
+    at = @duel_of(who)
+    so_far = @unread[who].map(each => each.text).join("")
+    expect reply.starts_with(so_far)
+    line = @duels[at].computer_line(reply[so_far.size..])
+    @play(at, "computer", line.words().list())
+  }
+}
+
 pub fn PlainHall.pass(edit self, seconds: Int) {
   for who in people { @silences[who] += seconds }
   for at in reverse 0..@duels.size {
@@ -62,6 +78,7 @@ pub fn PlainHall.is_idle(self, who: Str) -> Bool {
 fn PlainHall.tell(edit self, who: Str, text: Str) { @unread[who].push(Unread { text }) }
 
 fn PlainHall.played_by(self, who: Str) -> Int? {
+  if who == "computer" { return none }
   @duels.find_where(duel => duel.drafter == who or duel.chooser is some(name) and name == who)
 }
 
@@ -83,6 +100,17 @@ fn PlainHall.show(edit self, at: Int, who: Str) {
 
 fn PlainHall.show_all(edit self, at: Int) {
   for who in @everyone(at) { @show(at, who) }
+}
+
+fn PlainHall.begin(edit self, at: Int) {
+  drafter = @duels[at].drafter
+  @announce(at, "{@duels[at].opponent(drafter)} sits down against {drafter}.\n")
+  @announce(
+    at,
+    "Each turn has {@turn_seconds} second{if @turn_seconds == 1 { "" } else { "s" }}.\n",
+  )
+  if @duels[at].level is some(level) { @announce(at, "The computer's level is {level}.\n") }
+  @show_all(at)
 }
 
 fn PlainHall.end(edit self, at: Int, how: Str) {
@@ -109,8 +137,10 @@ fn PlainHall.sit_down(edit self, who: Str) {
 
 fn PlainHall.listing(self) -> Text {
   var waiting = "", playing = ""
-  for duel in @duels.sorted_by(duel => duel.drafter[..]) {
-    if duel.chooser is some(chooser) {
+  for duel in @duels.sorted_by(duel => duel.owner()) {
+    if duel.level is some(level) {
+      playing.add("  {duel.owner()} is playing computer ({level}): watch {duel.owner()}\n")
+    } else if duel.chooser is some(chooser) {
       playing.add("  {duel.drafter} is playing {chooser}: watch {duel.drafter}\n")
     } else {
       waiting.add("  {duel.drafter} is waiting for an opponent: join {duel.drafter}\n")
@@ -132,7 +162,9 @@ fn seated() -> Refused {
 
 fn PlainHall.obey(edit self, who: Str, line: Str) {
   words = line.words().list()
-  if words[0] is "host" | "join" | "watch" and @played_by(who) is not none { fail seated() }
+  if words[0] is "host" | "solo" | "join" | "watch" and @played_by(who) is not none {
+    fail seated()
+  }
 
   match words {
     ["duels"] => {
@@ -144,22 +176,25 @@ fn PlainHall.obey(edit self, who: Str, line: Str) {
       @duels.push(PlainDuel(who, words[1..].map(word => number(word))))
       @show_all(@duels.size - 1)
     }
+    ["solo", ..] => {
+      @sit_down(who)
+      (drafter, chooser) = if words.has("draft") { (who, "computer") } else { ("computer", who) }
+      level = words.first_where(word => word is "easy" | "hard") else "normal"
+      sizes = words.filter_map(word => word.to_int())
+      @duels.push(PlainDuel { ..PlainDuel(drafter, sizes), chooser, level })
+      @begin(@duels.size - 1)
+    }
     ["join", player] => {
       at = @duel_named(player)
       if @duels[at].chooser is not none { fail Refused { why: "both seats are taken." } }
       @sit_down(who)
       @duels[at].chooser = who
-      @announce(at, "{who} sits down against {player}.\n")
-      @announce(
-        at,
-        "Each turn has {@turn_seconds} second{if @turn_seconds == 1 { "" } else { "s" }}.\n",
-      )
-      @show_all(at)
+      @begin(at)
     }
     ["watch", player] => {
       at = @duel_named(player)
-      @watched[who] = @duels[at].drafter
-      @tell(who, "You're watching {@duels[at].drafter}'s duel.\n")
+      @watched[who] = @duels[at].owner()
+      @tell(who, "You're watching {@duels[at].owner()}'s duel.\n")
       @show(at, who)
     }
     ["look"] => @show(@duel_of(who), who)
@@ -173,7 +208,7 @@ fn PlainHall.obey(edit self, who: Str, line: Str) {
       if @watched.has(who) { @tell(who, "You're back in the lobby.\n") }
       @get_up(who)
     }
-    else => @play(who, words)
+    else => @play(@played_by(who) else fail Refused { why: "you aren't playing." }, who, words)
   }
 }
 
@@ -186,8 +221,7 @@ fn PlainHall.duel_of(self, who: Str) -> Int {
   @attended_by(who) else fail Refused { why: "you aren't at a duel." }
 }
 
-fn PlainHall.play(edit self, who: Str, words: [Str]) {
-  at = @played_by(who) else fail Refused { why: "you aren't playing." }
+fn PlainHall.play(edit self, at: Int, who: Str, words: [Str]) {
   if @duels[at].chooser is none { fail Refused { why: "wait for an opponent first." } }
 
   deed = match words {
@@ -221,13 +255,19 @@ fn any_draft(edit rng: Rng) -> Text {
   line
 }
 
+fn any_solo(edit rng: Rng) -> Text {
+  level = pick(edit rng, ["", "easy", "normal", "hard"])
+  "solo {pick(edit rng, ["", "draft"])} {level} {pick(edit rng, deals)}"
+}
+
 fn any_line(edit rng: Rng) -> Text {
   doll = 1 + rng.below(8)
   pick(edit rng, [
     "duels",
     "host {pick(edit rng, deals)}",
-    "join {pick(edit rng, people)}",
-    "watch {pick(edit rng, people)}",
+    any_solo(edit rng),
+    "join {pick(edit rng, people + ["computer"])}",
+    "watch {pick(edit rng, people + ["computer"])}",
     any_draft(edit rng),
     pick(edit rng, ["first", "second"]),
     "tear {doll}-{doll + rng.below(3)}",
@@ -248,5 +288,5 @@ pub fn PlainHall.make_up_line(self, edit rng: Rng, who: Str) -> Text {
   }
 
   duel = rng.choice(@duels) else return "host {pick(edit rng, deals)}"
-  "{if duel.chooser is none { "join" } else { "watch" }} {duel.drafter}"
+  "{if duel.chooser is none { "join" } else { "watch" }} {duel.owner()}"
 }

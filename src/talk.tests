@@ -9,6 +9,8 @@ const people: List<Name> = ["ann", "bob", "cat", "dan"]
 // Tears come up often enough that most games which start can finish.
 const lines: List<Text> = [
   "host 3 2",
+  "solo 3 2",
+  "solo draft easy 3 2",
   "join ann",
   "join bob",
   "join cat",
@@ -74,7 +76,7 @@ fn run_crowd(seed: u64) -> (Int, Int) {
       else => {
         line = lines[rng.below(lines.size)]
         verb = line.cut(' ').0
-        if obeys(who, line) and verb is "host" | "join" | "watch" {
+        if obeys(who, line) and verb is "host" | "solo" | "join" | "watch" {
           last_watched[who] = verb == "watch"
         }
       }
@@ -134,7 +136,8 @@ fn replace_the_idle(edit plain: PlainHall, now: MonotonicTime) -> Text {
   dropped
 }
 
-// Has a crowd type into both halls, and returns all that was read. People read late here.
+// Has a crowd type into both halls, and returns all that was read. People read late here, unless
+// the plain hall needs to learn what the computer did.
 fn compare_with_plain_hall(seed: u64, steps: Int, limits: TimeLimits) -> Text {
   with Shared = hall.new(limits) {
     compare_steps(seed, steps, PlainHall(limits.turn, limits.idle))
@@ -167,9 +170,10 @@ fn compare_steps(seed: u64, steps: Int, take plain: PlainHall) -> Text {
       shared_state.change(Shared, (state, tx) => state.tell(edit tx, who, :refused(refusal)))
     }
 
-    reader = people[rng.below(people.size)]
+    reader = if plain.awaits_computer(who) { who } else { people[rng.below(people.size)] }
     notices = shared_state.change(Shared, (state, _) => state.take_notices(reader))
     text = notices.map(notice => words.of(notice.value, reader)).join("")
+    plain.follow_computer(reader, text)
     expect text == plain.read(reader)
     seen.add(text)
   }
@@ -201,6 +205,14 @@ test "the plain hall's crowd reads every kind of finding" {
     "runs out of time",
     "was idle",
     "Legal tears",
+    "is playing computer (normal)",
+    "computer drafts",
+    "computer chooses to go first",
+    "computer chooses to let",
+    "computer should win, by tearing",
+    "computer tore",
+    "so computer wins!",
+    "runs out of time, so computer wins",
   ] {
     expect seen.contains(finding)
   }
