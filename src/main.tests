@@ -1059,3 +1059,134 @@ test "a duel with the computer is a full one, under the person's name" with scen
     expect say("cat", "watch ann").starts_with("You're watching ann's duel.\n")
   })
 }
+
+// Plays the same opening 100 times, and returns each way that the computer answered.
+fn computer_answers(solo: Str, draft: Str) -> List<Text> {
+  var answers = Set<Text>()
+  for _ in 0..100 {
+    seen = say("ann", "{solo}\n{draft}\nleave")
+    answers.add(lines_starting(seen, ["computer chooses", "computer tears"]).join(" "))
+  }
+
+  answers.keys().sorted()
+}
+
+test "the hard computer makes the winning choice, and varies its winning tear" with scenarios {
+  with_server(() => {
+    sign_in(["ann"])
+    expect computer_answers("solo draft hard 4", "draft end 1 2") == [
+      "computer chooses to go first. computer tears 1.",
+      "computer chooses to go first. computer tears 4.",
+    ]
+  })
+}
+
+test "the easy computer chooses either way, and takes a win in one tear" with scenarios {
+  with_server(() => {
+    sign_in(["ann"])
+    var wins = 0
+    for _ in 0..100 {
+      seen = say("ann", "solo draft easy 3\ndraft end 1 2 3")
+      if seen.contains("computer chooses to go first.") {
+        expect seen.contains("computer tears 1-3.\nNo tear is left, so computer wins!\n")
+        wins += 1
+      } else {
+        expect say("ann", "tear 1-3").lines() == [
+          "ann tears 1-3.",
+          "No tear is left, so ann wins!",
+          "",
+          "Turning points:",
+          "  The choice: computer went second, but going first would have won.",
+          "You're back in the lobby.",
+        ]
+      }
+    }
+
+    expect 0 < wins < 100
+  })
+}
+
+test "the normal computer chooses well with 10 dolls, and at random with 11" with scenarios {
+  with_server(() => {
+    sign_in(["ann"])
+    expect say("ann", "solo draft 5 5\nleave").contains("The computer's level is normal.\n")
+    second = "computer chooses to let ann go first."
+    expect computer_answers("solo draft 5 5", "draft end 1 2") == [second]
+
+    answers = computer_answers("solo draft 6 5", "draft end 1 2")
+    expect answers.has(second)
+      and answers.any(it => it.starts_with("computer chooses to go first."))
+  })
+}
+
+test "the computer's treaty permits a tear of a single doll" with scenarios {
+  with_server(() => {
+    sign_in(["ann"])
+    for _ in 0..100 {
+      seen = say("ann", "solo 1")
+      expect lines_starting(seen, ["ann sits", "computer drafts", "Your"]) == [
+        "ann sits down against computer.",
+        "computer drafts the treaty.",
+        "Your choice. Will you tear first or second?",
+      ]
+
+      expect lines_starting(seen, ["Treaty: tear 1 "])[0].contains("from an end")
+      expect say("ann", "first\ntear 1").contains("No tear is left, so ann wins!")
+    }
+  })
+}
+
+test "someone who is silent against the computer runs out of time, and only then is idle"
+    with scenarios {
+  with_options("--turn 3 --idle 1", () => {
+    sign_in(["ann"])
+    start = checkpoint()
+    _ = say("ann", each("solo", "solo draft"))
+    expect receive_until("ann", start, 2.9s) == ""
+    expect receive_until("ann", start, 3.9s)
+      == "ann runs out of time, so computer wins by forfeit.\n{in_lobby}"
+    expect is_dropped_as_idle("ann") and since(start) < 4.5s
+  })
+}
+
+test "the computer's answer starts a whole turn, with its warning" with scenarios {
+  with_server(() => {
+    sign_in(["ann"])
+    _ = say("ann", "solo draft hard 5 4")
+    wait(140s)
+    start = checkpoint()
+    _ = say("ann", "draft end 2 middle 1")
+    expect receive_until("ann", start, 149.9s) == ""
+    expect receive_until("ann", start, 179.9s) == "You have 30 seconds left.\n"
+    expect receive("ann")
+      == "ann runs out of time, so computer wins by forfeit.\n\n"
+        + "No turning points: computer chose well and never slipped.\n{in_lobby}"
+  })
+}
+
+test "people who play the computer at once each have their own duel" with scenarios {
+  with_server(() => {
+    sign_in(people.map(who => who[..]))
+    replies = simulate(only: [], () => tasks.map(people, who => {
+      ["solo draft hard 3", "draft end 1 2", "tear 1"].map(line => say(who, line)).join("")
+    }))
+
+    for at, reply in replies {
+      expect reply.count("computer tears 2-3.\nNo tear is left, so computer wins!\n") == 1
+      for other in people { expect reply.contains(other) == (other == people[at]) }
+    }
+  })
+}
+
+test "no verdict follows a spectator to the computer's table" with scenarios {
+  with_server(() => {
+    sign_in(["ann", "cat"])
+    _ = say("ann", "solo draft 5 4")
+    _ = say("cat", "watch ann")
+    (_, seen) =
+      simulate(only: [], () => tasks.all(() => say("ann", "draft end 1"), () => say("cat", "solo")))
+    expect seen.cut_text("cat sits down").1?.contains("Verdict") == false
+    _ = say("ann", "leave")
+    expect receive("cat") == ""
+  })
+}
