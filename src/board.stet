@@ -53,6 +53,20 @@ fn Chain.legal_tears(self, treaty: Treaty) -> List<Tear> {
   tears
 }
 
+// This stops at the first legal tear, since the computer asks about every board that it could
+// leave.
+pub fn Chain.can_be_torn(self, treaty: Treaty) -> Bool {
+  claim result == any tear: Tear { @permits(treaty, tear) }
+
+  for first in @first..@last + 1 {
+    for last in first..@last + 1 {
+      if @permits(treaty, Tear { first, last }) { return true }
+    }
+  }
+
+  false
+}
+
 // What a tear leaves of this chain.
 pub fn Chain.pieces(self, tear: Tear) -> List<Chain> {
   require @covers(tear)

@@ -100,9 +100,7 @@ pub spec fn can_tear(board: Board, treaty: Treaty) -> Bool {
 pub fn is_stuck(board: Board, treaty: Treaty) -> Bool {
   claim result == not can_tear(board, treaty)
 
-  tears = board.legal_tears(treaty)
-  prove if tears.size > 0 { tears.has(tears[0]) }
-  tears.is_empty()
+  not board.chains.any(chain => chain.can_be_torn(treaty))
 }
 
 pub fn Game.new(deal: Deal) -> Game {
