@@ -1,6 +1,7 @@
 // Runs the built server, for what a simulation can't show: real sockets, sizes and time. It plays
 // the longest game there is, under the widest treaty, before a crowd, and lets both limits run out.
-// The program's path is in PROGRAM, and a free port is in PORT.
+// It also plays the computer, with real random numbers. The program's path is in PROGRAM, and a
+// free port is in PORT.
 import exec
 import net
 import settings
@@ -124,6 +125,126 @@ fn fall_silent(port: net.Port) {
   if Clock.monotonic() - start < 6s { panic("the silence didn't count from the end of the duel") }
 }
 
+// The hard computer chooses well and never slips, so it wins. The easy one searches the most.
+fn play_computer_on_most_dolls(port: net.Port) {
+  var ann = Client(port, "ann")
+  sizes = List.filled_by(20, i => "{i + 1}").join(" ")
+  for level in ["easy", "hard"] {
+    _ = ann.say("solo draft {level}{" 20".repeat(9)}", "For example")
+    var seen = ann.play("draft end {sizes} middle {sizes} whole {sizes}")
+    while not seen.contains("lobby") {
+      tears = ann.say("tears", "Legal tears").trim_prefix("Legal tears: ")
+      seen = ann.play("tear {tears.cut(',').0.trim()}")
+    }
+
+    if level == "hard"
+        and (not seen.contains("computer wins!") or seen.contains(": computer tore")) {
+      panic("the hard computer gave away a win")
+    }
+  }
+}
+
+// Makes a move against the computer, and returns all up to the next turn or the end of the duel.
+fn Client.play(edit self, line: Str) -> Text {
+  var text = @say(line, "")
+  while not text.ends_with("Your tear.\n") and not text.ends_with("lobby.\n") {
+    if text.contains("Sorry") or text.contains("Verdict") { panic("a player was sent: {text}") }
+    text += @read_until("")
+  }
+
+  text
+}
+
+// A perfect player, who knows only what the server has shown.
+data Expert { treaty: Text, chains: List<(Int, Int)>, values: List<Int> }
+
+fn Expert.new(scene: Str) -> Expert {
+  treaty = scene.lines().first_where(line => line.starts_with("Treaty")) else panic("no treaty")
+  var expert = Expert { treaty, chains: [], values: [] }, dealt = 0
+  for heads in scene.words().filter(word => word.starts_with("_o_")) {
+    expert.chains.push((dealt + 1, dealt + heads.count("o")))
+    dealt += heads.count("o")
+  }
+
+  for size in 0..=11 {
+    left = expert.tears_of(1, size)
+      .map(((first, last)) => expert.values[first - 1] ^ expert.values[size - last])
+    var value = 0
+    while left.has(value) { value += 1 }
+
+    expert.values.push(value)
+  }
+
+  expert
+}
+
+fn Expert.tears_of(self, from: Int, to: Int) -> List<(Int, Int)> {
+  var tears = List<(Int, Int)>()
+  for first in from..=to {
+    for last in first..=min(to, first + 3) {
+      place = if first == from or last == to { "end" } else { "middle" }
+      if @treaty.split(';')
+          .any(terms => terms.contains(place) and terms.contains("{last - first + 1}")) {
+        tears.push((first, last))
+      }
+    }
+  }
+
+  tears
+}
+
+fn Expert.after(self, first: Int, last: Int) -> Expert {
+  var chains = List<(Int, Int)>()
+  for (from, to) in @chains {
+    if from < first { chains.push((from, min(to, first - 1))) }
+    if last < to { chains.push((max(from, last + 1), to)) }
+  }
+
+  Expert { ..self, chains }
+}
+
+fn Expert.is_winning(self) -> Bool {
+  xor(@chains.map(((from, to)) => @values[to - from + 1])) != 0
+}
+
+fn Expert.winning_tear(self) -> (Int, Int) {
+  tears = @chains.flat_map(((from, to)) => @tears_of(from, to))
+  tears.first_where(((first, last)) => not @after(first, last).is_winning())
+    else panic("no tear wins")
+}
+
+fn number(word: Str) -> Int { word.to_int() else panic("{word} isn't a number") }
+
+fn outplay_computer(port: net.Port) {
+  var ann = Client(port, "ann"), treaties = Set<Text>(), firsts = 0
+  for _ in 0..1000 {
+    opening = ann.say("solo hard", "Your choice. Will you tear first or second?")
+    if not opening.contains("ann sits down against computer.") { panic("the seats are wrong") }
+    var expert = Expert(opening.cut_text("computer drafts the treaty.").1 else panic("no draft"))
+    treaties.add(expert.treaty)
+    if expert.is_winning() { firsts += 1 }
+
+    var seen = ann.play(if expert.is_winning() { "first" } else { "second" })
+    while not seen.contains("lobby") {
+      if seen.cut_text("computer tears ").1 is some(rest) {
+        (first, last) = rest.cut('.').0.cut('-')
+        expert = expert.after(number(first), number(last else first))
+      }
+
+      (first, last) = expert.winning_tear()
+      expert = expert.after(first, last)
+      seen = ann.play("tear {first}-{last}")
+    }
+
+    if not seen.contains("ann wins!") or not seen.contains("No turning points") {
+      panic("perfect play ended in: {seen}")
+    }
+  }
+
+  if treaties.size < 100 { panic("there were only {treaties.size} treaties") }
+  if not (400 <= firsts <= 600) { panic("going first was right in {firsts} games of 1,000") }
+}
+
 fn with_server<E>(options: Str, session: fn(net.Port) fails E) {
   program = Env.get("PROGRAM") else panic("PROGRAM isn't set")
   port = settings.port("PORT") else panic("PORT isn't set")
@@ -140,4 +261,6 @@ fn with_server<E>(options: Str, session: fn(net.Port) fails E) {
 fn main() {
   with_server("", play_longest_game)
   with_server("--turn 1 --idle 5", fall_silent)
+  with_server("", play_computer_on_most_dolls)
+  with_server("", outplay_computer)
 }
