@@ -1,6 +1,6 @@
 // A game, and the people at it.
 import ./board { runs_left_to_right, Tear }
-import ./game { Game }
+import ./game { Game, Seat }
 import ./name { Name }
 import ./notice { Guest, Notice, Players, Scene }
 import ./review
@@ -34,6 +34,18 @@ pub spec fn Duel.seats(self, who: Name) -> Bool { @host == who or @guest == :per
 
 spec fn Duel.is_between(self, players: Players) -> Bool { @players() == players }
 
+pub spec fn Duel.seat_of(self, who: Name) -> Seat {
+  if @players()?.drafter == who { :drafter } else { :chooser }
+}
+
+pub spec fn Duel.awaits_computer(self) -> Bool {
+  @guest is some(:computer(opponent)) and @game.awaited() == opponent.seat
+}
+
+pub spec fn Duel.has_hard_computer_at(self, seat: Seat) -> Bool {
+  @guest is some(:computer(opponent)) and opponent.level is :hard and opponent.seat == seat
+}
+
 // Whether a notice is true of this duel as it stands. Every kind is listed, so that whoever adds
 // one has to say what it may hold.
 pub spec fn Duel.may_tell(self, notice: Notice) -> Bool {
@@ -46,7 +58,9 @@ pub spec fn Duel.may_tell(self, notice: Notice) -> Bool {
     :tears(tears) => runs_left_to_right(tears)
       and every tear: Tear { tears.has(tear) == @game.board.is_legal(@game.treaty, tear) }
     :verdict(players, told) => @is_between(players) and identical(some(told), verdict.of(@game))
-    :review(players, told) => @is_between(players) and identical(some(told), review.of(@game))
+    :review(players, told) => @is_between(players)
+      and identical(some(told), review.of(@game))
+      and every seat: Seat { not (@has_hard_computer_at(seat) and told.faults(seat)) }
     :began(players, _) | :played(players, _, _) => @is_between(players)
     :computer_level(level) => @guest is some(:computer(opponent)) and opponent.level == level
     :called_off(host) | :watching(host) => host == @host

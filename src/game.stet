@@ -93,6 +93,36 @@ pub spec fn Game.results_from(self, before: Game, seat: Seat, action: Action) ->
   }
 }
 
+// Whether this seat has made none of the tears from this index on.
+pub spec fn Game.has_no_tear_by(self, seat: Seat, from: Int) -> Bool {
+  every at, move in @moves { at < from or move.seat != seat }
+}
+
+// Whether this game has the action, and since then only what the other seat has done.
+pub spec fn Game.answers(self, before: Game, seat: Seat, action: Action) -> Bool {
+  match action {
+    :draft(treaty) => identical(@treaty, treaty) and @has_no_tear_by(seat, 0)
+    :choose(starter) => @starter == starter and @has_no_tear_by(seat, 0)
+    :tear(tear) => @moves.get(before.moves.size) == Move { seat, before: before.board, tear }
+      and @has_no_tear_by(seat, before.moves.size + 1)
+  }
+}
+
+// Whether one more tear could end the game, after this action.
+pub spec fn Game.offers_last_tear(self, action: Action) -> Bool {
+  match action {
+    :draft(treaty) => has_last_tear(@board, treaty)
+    :choose(_) => has_last_tear(@board, @treaty)
+    :tear(tear) => @board.covers(tear) and has_last_tear(@board.after(tear), @treaty)
+  }
+}
+
+pub spec fn has_last_tear(board: Board, treaty: Treaty) -> Bool {
+  any tear: Tear {
+    board.is_legal(treaty, tear) and not can_tear(board.after(tear), treaty)
+  }
+}
+
 pub spec fn can_tear(board: Board, treaty: Treaty) -> Bool {
   any tear: Tear { board.is_legal(treaty, tear) }
 }

@@ -5,11 +5,12 @@ import tasks
 import ./board { Deal }
 import ./computer { Computer }
 import ./duel { Duel, Turn }
-import ./game { Action, Game, Seat, can_tear }
+import ./game { Action, Game, Seat, can_tear, has_last_tear }
 import ./member { Member, Role }
 import ./name { Name }
 import ./notice { Listed, Notice, Players }
 import ./refusal { Refusal }
+import ./review
 import ./time_limits { TimeLimits }
 
 const max_listed = 50
@@ -60,6 +61,22 @@ pub type Hall {
   claim every pub method { @follows(old self) }
   claim every pub method except [play, leave, get_up, exit, check_clock, dismiss_if_idle] {
     every host: Name { @keeps_game(old self, host) }
+  }
+
+  // The hard computer never gives away a win.
+  claim every host: Name {
+    every seat: Seat {
+      if @duels.get(host) is some(duel) and duel.has_hard_computer_at(seat) {
+        review.is_faultless(duel.game, seat)
+      }
+    }
+  }
+
+  // No duel is ever left waiting for the computer, so it can't run out of time.
+  claim every pub method {
+    every host: Name {
+      if @awaits_computer(host) { (old self).awaits_computer(host) }
+    }
   }
 
   // Nobody can pass for the computer.
@@ -120,6 +137,10 @@ spec fn Hall.has_waited_a_turn(self, host: Name, now: MonotonicTime) -> Bool {
     and now - turn.began >= Duration.from_seconds(@limits.turn)
 }
 
+spec fn Hall.awaits_computer(self, host: Name) -> Bool {
+  @duels.get(host) is some(duel) and duel.awaits_computer()
+}
+
 spec fn Hall.is_at_a_game(self, who: Name) -> Bool {
   role_in(@members, who) is some(:seated(host) | :watching(host))
     and @duels.get(host) is some(duel)
@@ -137,21 +158,45 @@ pub spec fn Hall.allows(self, who: Name, action: Action) -> Bool {
   role_in(@members, who) is some(:seated(host))
     and @duels.get(host) is some(duel)
     and duel.guest is not none
-    and duel.game.allows(if who == host { :drafter } else { :chooser }, action)
+    and duel.game.allows(duel.seat_of(who), action)
 }
 
-// Whether this member's game is what their action made of it. Only the last tear closes a duel.
-pub spec fn Hall.results_from(self, earlier: Hall, who: Name, action: Action) -> Bool {
-  role_in(earlier.members, who) is some(:seated(host))
-    and earlier.duels.get(host) is some(before)
+// Whether this host's game is what one action made of it. Only the last tear closes a duel.
+spec fn Hall.is_one_move_on(self, earlier: Hall, host: Name, seat: Seat, action: Action) -> Bool {
+  earlier.duels.get(host) is some(before)
     and if @duels.get(host) is some(duel) {
-      duel.game.results_from(before.game, if who == host { :drafter } else { :chooser }, action)
-        and not duel.game.is_over()
+      duel.game.results_from(before.game, seat, action) and not duel.game.is_over()
     } else {
       action is :tear(tear)
         and before.game.board.covers(tear)
         and not can_tear(before.game.board.after(tear), before.game.treaty)
     }
+}
+
+// Whether this member's game is what their action, and any answer from the computer, made of it.
+pub spec fn Hall.results_from(self, earlier: Hall, who: Name, action: Action) -> Bool {
+  role_in(earlier.members, who) is some(:seated(host))
+    and earlier.duels.get(host) is some(before)
+    and (@is_one_move_on(earlier, host, before.seat_of(who), action)
+      or before.guest is some(:computer(_))
+        and if @duels.get(host) is some(duel) {
+          duel.game.answers(before.game, before.seat_of(who), action) and not duel.game.is_over()
+        } else {
+          before.game.offers_last_tear(action)
+        })
+}
+
+// Whether this duel has moved on by the computer's doing alone, and the next turn is a whole one.
+spec fn Hall.has_let_computer_play(self, before: Duel, now: MonotonicTime) -> Bool {
+  if @duels.get(before.host) is some(duel) {
+    duel.game.follows(before.game)
+      and duel.game.has_no_tear_by(before.seat_of(before.host), before.game.moves.size)
+      and (before.game.phase is not :drafting or duel.game.phase is :choosing)
+      and not duel.game.is_over()
+      and duel.turn == Turn { began: now }
+  } else {
+    has_last_tear(before.game.board, before.game.treaty)
+  }
 }
 
 // Whatever describes a game is only for those who are at it, and has to be true of it.
@@ -329,6 +374,15 @@ pub fn Hall.solo(
   deal: Deal,
   now: MonotonicTime,
 ) fails Refusal {
+  claim succeeds == (role_in(old @members, who) is not some(:seated(_)))
+  claim if succeeds {
+    @duels.get(who) is some(duel)
+      and duel.guest == :computer(opponent)
+      and identical(duel.game.opening, Game(deal).opening)
+      and duel.game.phase == (if opponent.seat is :drafter { :choosing } else { :drafting })
+      and duel.turn == Turn { began: now }
+  }
+
   if @role_of(who) is :seated(_) { fail Refusal.already_seated }
   @get_up(edit tx, who, now)
   @members.at_to_edit(who).move_to(:seated(who))
@@ -387,7 +441,27 @@ pub fn Hall.play(edit self, edit tx: Tx, who: Name, action: Action, now: Monoton
 // The computer moves in the same change that gives it the turn, so nobody ever finds a duel waiting
 // for it. If it chooses to go first, it has two turns in a row.
 fn Hall.let_computer_play(edit self, edit tx: Tx, host: Name, now: MonotonicTime) {
+  claim not @awaits_computer(host) and Hall.make_move never failed
+  claim @keeps_other_duels(old self, host) and @follows(old self) and @limits == old @limits
+  claim if (old self).awaits_computer(host) {
+    (old @duels).get(host) is some(before) and @has_let_computer_play(before, now)
+  } else {
+    identical(self, old self)
+  }
+
   loop {
+    invariant @keeps_other_duels(old self, host) and @limits == old @limits and @follows(old self)
+    invariant identical(self, old self)
+      or (old self).awaits_computer(host)
+        and (old @duels).get(host) is some(before)
+        and @has_let_computer_play(before, now)
+    invariant if @awaits_computer(host)
+        and (old @duels).get(host) is some(before)
+        and @duels.get(host) is some(duel) {
+      identical(duel.game.board, before.game.board)
+        and identical(duel.game.treaty, before.game.treaty)
+    }
+
     duel = @duels.get(host) else return
     some(:computer(opponent)) = duel.guest else return
     action = opponent.action(duel.game) else return
@@ -406,6 +480,17 @@ fn Hall.make_move(
   action: Action,
   now: MonotonicTime,
 ) fails Refusal {
+  proved require @duels.get(host) is some(duel)
+    and duel.guest is not none
+    and (not duel.has_hard_computer_at(seat) or review.is_sound(duel.game, action))
+  claim @keeps_other_duels(old self, host) and @follows(old self) and @limits == old @limits
+  claim (old @duels).get(host) is some(before) and succeeds == before.game.allows(seat, action)
+  claim if succeeds {
+    @is_one_move_on(old self, host, seat, action) and @starts_turn(old self, host, now)
+  } else {
+    @keeps_game(old self, host) and @keeps_clock(old self, host)
+  }
+
   players = @duels.at(host).players() else panic("both seats are taken")
   @duels.at_to_edit(host).game.play(seat, action)
   @duels.at_to_edit(host).turn = Turn { began: now }

@@ -1,7 +1,7 @@
 // A finished game's turning points: the places where a player could have forced a win, and gave
 // it away. The chooser can always force one, so a game with no turning point is theirs.
 import ./board { Tear }
-import ./game { Game, Move, Seat }
+import ./game { Action, Game, Move, Seat }
 import ./grundy { Values }
 
 // `at` is the move's index in the game, and `better` is a tear that would have kept the win.
@@ -20,6 +20,30 @@ spec fn gave_away_win(values: Values, move: Move) -> Bool {
 
 spec fn keeps_win(values: Values, move: Move, tear: Tear) -> Bool {
   move.before.is_legal(values.treaty, tear) and not values.is_winning(move.before.after(tear))
+}
+
+pub spec fn Review.faults(self, seat: Seat) -> Bool {
+  seat is :chooser and @better_starter is not none or any slip in @slips { slip.move.seat == seat }
+}
+
+// Whether this seat has given away no win so far, by its choice or by a tear.
+pub spec fn is_faultless(game: Game, seat: Seat) -> Bool {
+  values = Values(game.treaty)
+  (seat is :drafter
+      or game.starter is none
+      or (game.starter == :chooser) == values.is_winning(game.opening))
+    and every move in game.moves { move.seat != seat or not gave_away_win(values, move) }
+}
+
+// Whether this action, as the game's next, gives away no win.
+pub spec fn is_sound(game: Game, action: Action) -> Bool {
+  values = Values(game.treaty)
+  match action {
+    :draft(_) => true
+    :choose(starter) => (starter is :chooser) == values.is_winning(game.board)
+    :tear(tear) => not values.is_winning(game.board)
+      or game.board.covers(tear) and not values.is_winning(game.board.after(tear))
+  }
 }
 
 fn find_slips(values: Values, moves: [Move]) -> List<Slip> {
@@ -67,6 +91,10 @@ pub fn of(game: Game) -> Review? {
   // The starter that it suggests isn't the one that was chosen, and would have won for the chooser.
   claim if result is some(review) and review.better_starter is some(better) {
     game.starter != better and (better is :chooser) == Values(game.treaty).is_winning(game.opening)
+  }
+
+  claim if result is some(review) {
+    every seat: Seat { review.faults(seat) != is_faultless(game, seat) }
   }
 
   if not game.is_over() { return none }

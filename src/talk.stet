@@ -150,6 +150,7 @@ fn carry_out(edit state: Hall, edit tx: Tx, who: Name, order: Command, now: Mono
 
   // A command moves nobody from place to place but its sender, unless it closes their duel.
   claim before Hall.host(who: mover) { mover == who }
+  claim before Hall.solo(who: mover) { mover == who }
   claim before Hall.join(who: mover) { mover == who }
   claim before Hall.watch(who: mover) { mover == who }
   claim before Hall.get_up(who: mover) { mover == who }
@@ -157,6 +158,10 @@ fn carry_out(edit state: Hall, edit tx: Tx, who: Name, order: Command, now: Mono
   // These pass on Hall's own claims about the first chains, and about closing a leaver's duel.
   claim before Hall.host(deal: dealt) {
     order is :host(asked) and (asked is none or asked == dealt)
+  }
+
+  claim before Hall.solo(opponent: seated, deal: dealt) {
+    order is :solo(opponent, asked) and seated == opponent and (asked is none or asked == dealt)
   }
 
   claim if order is :leave { Hall.leave(who: who) called }

@@ -200,7 +200,7 @@ fn Expert.after(self, first: Int, last: Int) -> Expert {
     if last < to { chains.push((max(from, last + 1), to)) }
   }
 
-  Expert { ..self, chains }
+  Expert { ..copy self, chains }
 }
 
 fn Expert.is_winning(self) -> Bool {
