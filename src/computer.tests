@@ -53,9 +53,15 @@ test "a draft has two to four short terms, and permits a tear" (deal: Deal) {
   expect treaty.clauses.all(clause => clause.place is :end | :middle and clause.size <= 4)
 }
 
-test "any such treaty may be drafted" {
+test "just those treaties are ever drafted, and any of them may be" {
+  expect drafts.size == 28 + 56 + 70
+  for values in drafts {
+    terms = values.treaty.clauses
+    expect 2 <= terms.size <= 4 and terms.all(it => it.place is :end | :middle and it.size <= 4)
+  }
+
   board = Board([6, 6])
-  expect Set.of(List.filled_by(4000, _ => draft(board).clauses)).size == 28 + 56 + 70
+  expect Set.of(List.filled_by(4000, _ => draft(board).clauses)).size == drafts.size
 }
 
 test "every deal of three chains of 4 to 11 has treaties that favor either starter" {

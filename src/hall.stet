@@ -27,7 +27,7 @@ pub type Hall {
   duels: Table<Name, Duel> = Table(),  // by host
 }
   // A member's role says where they really are. So all that Member promises of someone who's seated
-  // is true of both players of every duel.
+  // is true of every person who plays a duel.
   claim every host: Name {
     every who: Name {
       (role_in(@members, who) == :seated(host))
@@ -40,7 +40,7 @@ pub type Hall {
     if @duels.get(host) is some(duel) { duel.host == host }
   }
 
-  // Nothing is drafted until two people are seated.
+  // Nothing is drafted until both seats are taken.
   claim every host: Name {
     if @duels.get(host) is some(duel) {
       duel.guest != :person(host) and (duel.guest is not none or duel.game.phase is :drafting)
@@ -442,6 +442,11 @@ pub fn Hall.play(edit self, edit tx: Tx, who: Name, action: Action, now: Monoton
 // for it. If it chooses to go first, it has two turns in a row.
 fn Hall.let_computer_play(edit self, edit tx: Tx, host: Name, now: MonotonicTime) {
   claim not @awaits_computer(host) and Hall.make_move never failed
+
+  // Only a move that's made is told, so the computer can't hint.
+  claim never uses Hall.tell_all except [Hall.make_move]
+  claim before Computer.action(self: player) { (old @duels).get(host)?.guest == :computer(player) }
+
   claim @keeps_other_duels(old self, host) and @follows(old self) and @limits == old @limits
   claim if (old self).awaits_computer(host) {
     (old @duels).get(host) is some(before) and @has_let_computer_play(before, now)
@@ -459,6 +464,7 @@ fn Hall.let_computer_play(edit self, edit tx: Tx, host: Name, now: MonotonicTime
         and (old @duels).get(host) is some(before)
         and @duels.get(host) is some(duel) {
       identical(duel.game.board, before.game.board)
+        and identical(duel.game.moves, before.game.moves)
         and identical(duel.game.treaty, before.game.treaty)
     }
 
@@ -467,6 +473,11 @@ fn Hall.let_computer_play(edit self, edit tx: Tx, host: Name, now: MonotonicTime
     action = opponent.action(duel.game) else return
     @make_move(edit tx, host, opponent.seat, action, now) catch _ {
       panic("the computer keeps the rules")
+    }
+
+    prove (old @duels).get(host) is some(before) and before.seat_of(before.host) != opponent.seat
+    prove if (old @duels).get(host) is some(before) and @duels.get(host) is some(after) {
+      after.game.has_no_tear_by(opponent.seat.other(), before.game.moves.size)
     }
   }
 }
