@@ -20,6 +20,15 @@ pub data Duel {
 }
 
 pub fn Duel.players(self) -> Players? {
+  // The claims on who may move, and on whom a notice names, share this function with the code.
+  claim match @guest {
+    none => result is none
+    some(:person(guest)) => result == Players { drafter: @host, chooser: guest }
+    some(:computer(opponent)) => result is some(players)
+      and players.at(opponent.seat) == name.computer
+      and players.at(opponent.seat.other()) == @host
+  }
+
   match try @guest {
     :person(guest) => Players { drafter: @host, chooser: guest }
     :computer(opponent) if opponent.seat is :chooser => Players {
