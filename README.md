@@ -1,6 +1,6 @@
 # Paper Doll Treaty
 
-A duel over TCP. Chains of paper dolls lie between two players. The host drafts a treaty that says how they may be torn, the guest chooses who starts, and whoever makes the last tear wins. Spectators get a live verdict on who should win, from Sprague-Grundy values. At the end, everyone gets a review of the turning points.
+A duel over TCP. Chains of paper dolls lie between two players. The host drafts a treaty that says how they may be torn, the guest chooses who starts, and whoever makes the last tear wins. Spectators get a live verdict on who should win, from Sprague-Grundy values. At the end, everyone gets a review of the turning points. Someone with no opponent can play the computer.
 
     _o___o___o___o___o_     _o___o___o___o_
     /_\ /_\ /_\ /_\ /_\     /_\ /_\ /_\ /_\
@@ -17,6 +17,7 @@ Connect with any line-by-line client, such as `nc 127.0.0.1 9000`, and type a na
 |-|-|
 | `duels` | Lists the duels, unless you're in a game |
 | `host`, `host 5 7 9` | Starts a duel, on random chains or on chains of these sizes. You'll draft |
+| `solo`, `solo draft hard 5 7 9` | Starts a duel against the computer (see below) |
 | `join ann` | Sits down against ann. You'll choose who starts |
 | `watch ann` | Watches ann's duel, with verdicts |
 | `draft end 2 middle 1 3` | Permits tearing 2 dolls from an end, or 1 or 3 from the middle. `whole 4` permits taking a chain of exactly 4 |
@@ -36,6 +37,18 @@ Here's a short game for three clients, named ann, bob and cat:
 | ann | `draft end 2 middle 1` | bob should win, by going first. |
 | bob | `first` | bob should win, by tearing 3. |
 | bob | `tear 1-2` | ann should win, by tearing 3-4 or 4 or 4-5 or 6-7 or 7 or 8 or 8-9. |
+
+## Playing the computer
+
+`solo [draft] [LEVEL] [SIZES]` starts a duel at once. The computer drafts and you choose who starts, or with `draft` it's the other way around. The sizes are as for `host`. The duel goes by your name, and can be watched like any other.
+
+| Level | Its choice | Its tear |
+|-|-|-|
+| `easy` | At random | One that ends the game, or else any |
+| `normal`, the default | As easy while more than 10 dolls are left, and then as hard | The same |
+| `hard` | The one that wins | One that wins, or else any |
+
+Its treaties have two to four terms, from `end` and `middle` with sizes 1 to 4. On dealt chains, going first is right in about half of the games. It moves at once, and takes up no place on the server. Nobody else can be called `computer`.
 
 ## Time limits
 
@@ -67,23 +80,30 @@ The server first decides what to tell someone, as a *notice*, and then puts that
 
 **Verdicts stay with spectators**
 - No verdict, of any duel, is ever among a seated player's waiting notices, and nobody is given a review of a game that isn't over.
-- Until a game is over, chain values reach nothing but its spectators' notices, which no command can read. So no other reply or refusal can depend on them.
+- Until a game is over, chain values reach nothing but its spectators' notices, which no command can read, and the computer's own moves if it's playing. So no other reply or refusal can depend on them, except through those moves.
 - The board and treaty that a player is shown are the game's own, and `tears` gives exactly the legal tears, from left to right.
 - A player who has an opponent is told no name but the two players', so nobody can pass them a verdict as a name.
 - There's no verdict until both seats are taken, and a seat never changes hands.
 - This says nothing of how long a reply takes, or of a player who watches from a second connection (see Limits).
 
 **Taking turns**
-- A connection hosts, joins, watches, plays, leaves and collects notices only under the name that it was granted, and nobody else is granted that name while it's held.
+- A connection hosts, plays the computer, joins, watches, plays, leaves and collects notices only under the name that it was granted, and nobody else is granted that name while it's held.
 - A member collects all of their own notices and nobody else's, and does so once more after `quit`.
 - A draft, a choice or a tear is accepted exactly when its sender has the seat whose turn it is, and the rules allow it. The seat that was chosen tears first, and then they alternate.
-- Only a player's own move or departure, or the clock, changes or ends their game.
+- Only a player's own move or departure, the computer's answer to a move, or the clock, changes or ends their game.
 - Unless someone forfeits, a game goes on for just as long as a tear can be made, and the last tear wins it. The duel closes after that tear, or when a player leaves or runs out of time.
+
+**The computer**
+- The hard computer never gives away a win, by its choice or by a tear, and no review that's sent faults it.
+- At every level, it moves only on its own turn, the rules allow each of its moves, and it never tears for its opponent.
+- No command leaves a duel waiting for it, so it can't run out of time. That's of the commands that finish: that it always finds a move is only tested.
+- On its turn, nobody is told anything but what a person's move would tell them.
+- `solo` is accepted exactly when its sender isn't seated, and gives the computer the seat and the level that were asked for. No member has its name.
 
 **Time limits**
 
 These take the time as it's given to them.
-- A duel has a clock exactly when both seats are taken. The join and each accepted move start a whole turn, and no other accepted command, or anything at another duel, changes it.
+- A duel has a clock exactly when both seats are taken. The join or `solo`, and each accepted move, start a whole turn, and no other accepted command, or anything at another duel, changes it.
 - When a duel's clock is looked at, the game ends exactly if that turn has lasted its whole length. The loser is never a player who was waiting for their opponent. Before each such ending, the server checks that no shutdown has begun.
 - When someone is considered for dropping as idle, they're dropped exactly if they aren't at a duel that has both players, and their silence has lasted the limit. That ends no game that has both players, and nobody is considered while they have notices to collect.
 
@@ -92,11 +112,12 @@ These take the time as it's given to them.
 - Reading commands, the wording and the pictures, and so that the words say what the notice does.
 - That each notice is sent when it's due, and that no extra notice or choice of refusal carries a hint that was worked out some other way than by chain values.
 - Who may join or watch, the list of duels, who wins a forfeit, that `look`, `tears`, `duels` and `help` answer the one who asked, and that a refused command changes nothing.
+- How the easy and normal computers play, the terms of the computer's treaties, and that its random picks vary and its choice is a real one.
 - When a silence begins, and who is warned of the time and when.
 - That clocks and silences are looked at promptly and by the real time, whatever anyone sends or leaves unread, and that the options set their lengths.
 - Races, slow readers, shutdown, and that a lost connection gives up its own name and seat.
 
-For the first four, a random crowd types into both the server and a plain version of it that searches every game, and every word that they read has to match, during a shutdown too, and as time passes. Those games have at most 11 dolls. A script plays the largest game through the built server, before 200 spectators, and checks its chain values and how many slips its review has. It also lets both time limits run out on the real clock. Chain values are also compared with the published ones for Kayles, Dawson's Kayles and Nim.
+For the first four, a random crowd types into both the server and a plain version of it that searches every game, and every word that they read has to match, during a shutdown too, and as time passes. Those games have at most 11 dolls. Some are against the computer, and the plain version checks that each of its moves is one that its level allows. A script plays the largest game through the built server, before 200 spectators, and checks its chain values and how many slips its review has. It also lets both time limits run out on the real clock, plays the computer on the largest chains, and beats the hard one 1,000 times with perfect play. Chain values are also compared with the published ones for Kayles, Dawson's Kayles and Nim.
 
 ## What's checked at run time
 
