@@ -97,7 +97,7 @@ The server first decides what to tell someone, as a *notice*, and then puts that
 - The hard computer never gives away a win, by its choice or by a tear, and no review that's sent faults it.
 - At every level, it moves only on its own turn, the rules allow each of its moves, and it never tears for its opponent.
 - No command leaves a duel waiting for it, so it can't run out of time. That's of the commands that finish: that it always finds a move is only tested.
-- On its turn, nobody is told anything but what a person's move would tell them.
+- Its moves are made and told by the same code as a person's, and its turn sends no other notice.
 - `solo` is accepted exactly when its sender isn't seated, and gives the computer the seat and the level that were asked for. No member has its name.
 
 **Time limits**
