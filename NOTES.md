@@ -1,5 +1,8 @@
 # Notes
 
+## Open question
+- Should a player's `moves` show the wins that were given away? Its ticket says that a slip ends as in the review, and makes no exception for players. But "bob tore 1-2, but 3 would have won" tells ann that she should now win, and a line without that ending tells her something too. That breaks rule 3, and SPEC.md's rule on verdicts. So a player's list has every move and faults none, even against the computer. Only a spectator's has the endings, and the players get them in the review.
+
 ## Rules that must always hold
 1. A position is called winning exactly when some legal tear leaves the opponent a losing one.
 2. Dolls never rejoin once separated, and a torn doll never comes back.
@@ -12,6 +15,9 @@
 9. I'm never dropped as idle while I play or watch a duel that has both players, even if one is the computer.
 10. The hard computer never gives away a win, so no review ever faults it.
 11. The computer keeps the rules that I do: it moves only on its own turn, and makes only permitted tears. It moves before my next line is carried out, so it never leaves me waiting or runs out of time.
+12. The list that `moves` gives me has every move of my duel, once each and in the order of play, however late I came.
+13. That list never faults a move that didn't really give away a win, and what it suggests would have kept the win.
+14. Asking for that list changes nothing in the game or on its clock.
 
 ## Other rules
 - A name is 1 to 20 letters, digits, `-` or `_`, and is held until its connection ends. Names and commands ignore case. `computer` is always taken.
@@ -27,8 +33,9 @@
 - A tear takes neighboring dolls from one chain. One from the middle has to leave a doll on each side. One from an end may take the whole chain, so "two from an end" takes a chain of two.
 - `tear 4 5 6` means `tear 4-6`. `tear 4 6` is refused, since it could mean two dolls or three.
 - `tears` and a verdict list tears from left to right. A review suggests the leftmost tear that would have won.
+- `moves` works wherever `tears` does, is otherwise refused in the same words, and answers only the one who asked. It lists the draft, the choice once it's made, and the tears from 1, the computer's too. For a spectator, each that gave away a win ends as in the review, with the same suggestion.
 - A seated player can't watch any duel, and isn't told who is watching. Once they have an opponent, `duels` is refused too. There's no chat either, since that or a name could carry a verdict.
-- A spectator who hosts, joins, plays the computer or watches something else stops watching. Sitting down drops any verdict that hadn't been sent yet.
+- A spectator who hosts, joins, plays the computer or watches something else stops watching. Sitting down drops any verdict, or spectator's list of moves, that hadn't been sent yet.
 - A duel has room for 1,000 spectators. `duels` lists 50, those with a free seat first, and counts the rest.
 - When a game ends, its players and spectators get the review once and go back to the lobby. A forfeited game is reviewed too, if the starter had been chosen. A player who quits gets the review before the goodbye.
 - `solo [draft] [LEVEL] [SIZES]` starts a full duel against the computer, which goes by the person's name. Any other form of it, even one with only a bad size, is refused with an example of `solo`.
