@@ -16,6 +16,7 @@ pub type Command =
   | play(Action)
   | look
   | tears
+  | moves
   | leave
   | quit
 
@@ -38,6 +39,7 @@ pub fn parse(line: Str) -> Command? fails Refusal {
     ["tear", ..] => :play(:tear(parse_tear(words[1..]) else fail Refusal.bad_tear))
     ["look"] => :look
     ["tears"] => :tears
+    ["moves"] => :moves
     ["leave"] => :leave
     ["quit"] => :quit
     else => fail Refusal.not_a_command

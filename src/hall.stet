@@ -6,6 +6,7 @@ import ./board { Deal }
 import ./computer { Computer }
 import ./duel { Duel, Turn }
 import ./game { Action, Game, Seat, can_tear, has_last_tear }
+import ./history
 import ./member { Member, Role }
 import ./name { Name }
 import ./notice { Listed, Notice, Players }
@@ -207,8 +208,12 @@ spec fn Hall.may_tell(self, who: Name, notice: Notice) -> Bool {
       and notice is not :verdict(_, _)
       and (duel.guest is none or duel.names_only_players(notice))
     some(:watching(host)) => @duels.get(host) is some(duel) and duel.may_tell(notice)
-    some(:in_lobby) | none =>
-      notice is not :waiting(_, _) | :scene(_) | :tears(_) | :verdict(_, _) | :review(_, _)
+    some(:in_lobby) | none => notice is not :waiting(_, _)
+      | :scene(_)
+      | :tears(_)
+      | :moves(_, _)
+      | :verdict(_, _)
+      | :review(_, _)
   }
 }
 
@@ -550,6 +555,13 @@ pub fn Hall.list_tears(edit self, edit tx: Tx, who: Name) fails Refusal {
   game = @duel_attended_by(who).game
   if game.phase is :drafting { fail Refusal.no_treaty_yet }
   @tell(edit tx, who, :tears(game.board.legal_tears(game.treaty)))
+}
+
+pub fn Hall.list_moves(edit self, edit tx: Tx, who: Name) fails Refusal {
+  duel = @duel_attended_by(who)
+  if duel.game.phase is :drafting { fail Refusal.no_treaty_yet }
+  players = duel.players() else panic("both seats are taken")
+  @tell(edit tx, who, :moves(players, history.of(duel.game)))
 }
 
 fn Hall.duel_attended_by(self, who: Name) -> read Duel fails Refusal {

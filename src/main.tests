@@ -610,7 +610,7 @@ fn receive_until(connection: Str, start: Checkpoint, time: Duration) -> Text {
 
 // What may go on while a duel waits, none of which is a move.
 table Stall | text: Str {
-  looking   | "look\ntears\nhelp\n"
+  looking   | "look\ntears\nmoves\nhelp\n"
   refused   | "tear 10\ndraft whole 9\ndance\nhost\n"
   blank     | "\n"
   half_line | "tear 1"
@@ -1188,5 +1188,91 @@ test "no verdict follows a spectator to the computer's table" with scenarios {
     expect seen.cut_text("cat sits down").1?.contains("Verdict") == false
     _ = say("ann", "leave")
     expect receive("cat") == ""
+  })
+}
+
+// Seats ann and bob at the chains 5 and 4, has ann draft, and then has each line typed. cat is left
+// in the lobby, and nobody has anything left to read.
+fn play_from_draft(lines: [(Str, Str)]) {
+  seat_players("5 4")
+  sign_in(["cat"])
+  _ = say("ann", "draft end 2 middle 1")
+  for (who, line) in lines { expect not say(who, line).contains("Sorry") }
+  for who in ["ann", "bob"] { _ = receive(who) }
+}
+
+// The answer to `moves` in that duel, if these lines follow the draft's.
+fn move_list(lines: [Str]) -> Text {
+  "Moves so far:\n  The draft: ann permitted 2 from an end; 1 from the middle.\n"
+    + lines.map(line => "  {line}\n").join("")
+}
+
+test "the moves are listed in order, until the duel is over" with scenarios {
+  with_server(() => {
+    play_from_draft([])
+    _ = say("cat", "watch ann")
+    _ = say("bob", "first\ntear 3")
+    for (who, tear) in [("ann", "1-2"), ("bob", "4-5"), ("ann", "6-7")] {
+      _ = say(who, "tear {tear}")
+    }
+
+    asker = each("ann", "bob", "cat")
+    _ = receive(asker)
+    expect say(asker, "moves") == move_list([
+      "The choice: bob went first.",
+      "Move 1: bob tore 3.",
+      "Move 2: ann tore 1-2.",
+      "Move 3: bob tore 4-5.",
+      "Move 4: ann tore 6-7.",
+    ])
+
+    expect say("bob", "tear 8-9").contains("bob wins!")
+    _ = receive(asker)
+    expect say(asker, "moves") == "Sorry: you aren't at a duel.\n"
+  })
+}
+
+test "asking for the moves gains a player no time, and costs them none" with scenarios {
+  with_options("--turn 2", () => {
+    seat_players("5 4")
+    sign_in(["cat"])
+    _ = say("cat", "watch ann")
+    everyone: List<Str> = ["ann", "bob", "cat"]
+    start = checkpoint()
+    _ = say("ann", "draft end 2 middle 1")
+    for who in ["bob", "cat"] { _ = receive(who) }
+    for fifth in 2..=8 {
+      expect receive_until("bob", start, 200ms * fifth) == ""
+      for reply in tasks.map(everyone, who => say(who, "moves")) { expect reply == move_list([]) }
+    }
+
+    expect receive_until("bob", start, 1.9s) == ""
+    ending = "bob runs out of time, so ann wins by forfeit.\n{in_lobby}"
+    for who in everyone { expect receive(who) == ending }
+    expect since(start) < 2.5s
+  })
+}
+
+test "`moves` is refused as `tears` is, and follows it in the help" with scenarios {
+  with_server(() => {
+    sign_in(["ann", "bob"])
+    expect say("ann", "moves") == "Sorry: you aren't at a duel.\n"
+    too_early = "Sorry: the treaty hasn't been drafted yet.\n"
+    _ = say("ann", "host 5 4")
+    expect say("ann", "moves") == too_early
+    _ = say("bob", "join ann")
+    expect say("bob", "moves") == too_early
+    expect say("bob", "moves 3") == "Sorry: that isn't a command. Type help for the list.\n"
+    expect say("bob", "help").contains("list the legal tears\n  moves ")
+  })
+}
+
+test "the computer's moves are listed as a person's are" with scenarios {
+  with_server(() => {
+    sign_in(["ann", "cat"])
+    _ = say("ann", "solo draft hard 5 4\ndraft end 2 middle 1")
+    _ = say("cat", "watch ann")
+    expect say(each("ann", "cat"), "moves")
+      == move_list(["The choice: computer went first.", "Move 1: computer tore 3."])
   })
 }

@@ -2,6 +2,7 @@
 import ./board { Board, Tear }
 import ./computer { Computer, Level }
 import ./game { Action, Phase, Seat }
+import ./history { History }
 import ./name { Name }
 import ./refusal { Refusal }
 import ./review { Review }
@@ -46,6 +47,7 @@ pub type Notice =
   | verdict(Players, Verdict)
   | review(Players, Review)
   | tears(List<Tear>)
+  | moves(Players, History)
   | in_lobby
 
 pub fn Notice.is_verdict(self) -> Bool { self is :verdict(_, _) }

@@ -14,6 +14,7 @@ pub data PlainDuel {
   moves: Int = 0,
   waited: Int = 0,  // the seconds since the guest sat down, or since the last move
   turning_points: Text = "",
+  deeds: List<Text> = [],
   known_worths: Map<List<Int>, Int> = Map(),
 }
 
@@ -97,6 +98,7 @@ pub fn PlainDuel.draft(edit self, who: Str, treaty: [(Text, Int)]) -> Text {
   }
 
   @treaty = treaty
+  @deeds.push("The draft: {who} permitted {@terms()}")
   "{who} drafts the treaty.\n"
 }
 
@@ -105,6 +107,7 @@ pub fn PlainDuel.choose(edit self, who: Str, choice: Str) -> Text {
   if @turn is not none { fail Refused { why: "who starts has already been chosen." } }
   if who == @drafter { fail Refused { why: "it isn't your turn." } }
 
+  @deeds.push("The choice: {who} went {choice}")
   best = @best_choice()
   if choice != best {
     @turning_points.add("  The choice: {who} went {choice}, but going {best} would have won.\n")
@@ -131,6 +134,7 @@ pub fn PlainDuel.tear(edit self, who: Str, dolls: [Int]) -> Text {
     else fail Refused { why: "the treaty doesn't permit that tear. Type tears for the list." }
 
   @moves += 1
+  @deeds.push("Move {@moves}: {who} tore {span(dolls)}")
   winning = @winning_tears()
   if winning.first() is some(better) and not winning.has(span(dolls)) {
     at = @chains.map(chain => "[{span(chain)}]").join(" ")
@@ -248,6 +252,10 @@ pub fn PlainDuel.verdict(edit self) -> Text {
   chains = @chains
   values = chains.map(chain => "{@worth([chain])}").join(" ")
   "Verdict: {forecast}.\n  Chain values: {values} (xor {@worth(chains)}).\n"
+}
+
+pub fn PlainDuel.moves_so_far(self) -> Text {
+  "Moves so far:\n{@deeds.map(deed => "  {deed}.\n").join("")}"
 }
 
 // This is empty before the choice.

@@ -203,6 +203,11 @@ fn PlainHall.obey(edit self, who: Str, line: Str) {
       if duel.treaty.is_empty() { fail Refused { why: "the treaty hasn't been drafted yet." } }
       @tell(who, "Legal tears: {duel.legal_tears().join(", ")}\n")
     }
+    ["moves"] => {
+      duel = @duels[@duel_of(who)]
+      if duel.treaty.is_empty() { fail Refused { why: "the treaty hasn't been drafted yet." } }
+      @tell(who, duel.moves_so_far())
+    }
     ["leave"] => {
       _ = @duel_of(who)
       if @watched.has(who) { @tell(who, "You're back in the lobby.\n") }
@@ -273,6 +278,7 @@ fn any_line(edit rng: Rng) -> Text {
     "tear {doll}-{doll + rng.below(3)}",
     "look",
     "tears",
+    "moves",
     pick(edit rng, ["leave", "look", "tears"]),
   ])
 }

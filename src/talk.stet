@@ -177,6 +177,7 @@ fn carry_out(edit state: Hall, edit tx: Tx, who: Name, order: Command, now: Mono
     :play(action) => state.play(edit tx, who, action, now)
     :look => state.look(edit tx, who)
     :tears => state.list_tears(edit tx, who)
+    :moves => state.list_moves(edit tx, who)
     :leave => state.leave(edit tx, who, now)
     :quit => state.get_up(edit tx, who, now)
   }

@@ -23,6 +23,7 @@ const lines: List<Text> = [
   "second",
   "look",
   "tears",
+  "moves",
   "duels",
   "tear 1",
   "tear 2",
@@ -188,7 +189,7 @@ test "everyone reads just what a plain hall would tell them" (seed: u64, turn: L
 }
 
 test "the plain hall's crowd reads every kind of finding" {
-  seen = compare_with_plain_hall(1, 5000, TimeLimits { turn: 60, idle: 60 })
+  seen = compare_with_plain_hall(1, 20_000, TimeLimits { turn: 60, idle: 60 })
   for finding in [
     "by going first.",
     "by going second.",
@@ -205,6 +206,8 @@ test "the plain hall's crowd reads every kind of finding" {
     "runs out of time",
     "was idle",
     "Legal tears",
+    "Move 5: ",
+    "The draft: computer permitted",
     "is playing computer (normal)",
     "computer drafts",
     "computer chooses to go first",

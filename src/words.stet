@@ -1,6 +1,7 @@
 // Puts notices into words.
 import ./board { Board, Tear, max_chains }
 import ./game { Action, Seat }
+import ./history { History }
 import ./name { Name }
 import ./notice { Listed, Notice, Players, Scene }
 import ./picture
@@ -29,6 +30,7 @@ const help = """
     first, second     choose when you tear
     tear 4, tear 4-6  tear out these dolls
     tears             list the legal tears
+    moves             list the moves so far
     look              show the duel again
     leave             go back to the lobby, which forfeits your game
     quit              disconnect
@@ -61,6 +63,7 @@ pub fn of(notice: Notice, reader: Name) -> Text {
     :verdict(players, verdict) => "Verdict: {forecast(players, verdict)}\n  {workings(verdict)}\n"
     :review(players, review) => turning_points(players, review)
     :tears(tears) => "Legal tears: {tear_list(tears)}\n"
+    :moves(players, history) => moves_so_far(players, history)
     :in_lobby => "You're back in the lobby.\n"
   }
 }
@@ -193,6 +196,25 @@ fn workings(verdict: Verdict) -> Text {
 
 fn chain_list(board: Board) -> Text {
   board.chains.map(chain => "[{span(chain.first, chain.last)}]").join(" ")
+}
+
+// When the chooser tears, if this seat starts.
+table order(starter: Seat) -> Str {
+  :chooser => "first"
+  :drafter => "second"
+}
+
+fn moves_so_far(players: Players, history: History) -> Text {
+  var text = "Moves so far:\n  The draft: {players.drafter} permitted {terms(history.treaty)}.\n"
+  if history.starter is some(starter) {
+    text.add("  The choice: {players.chooser} went {order(starter)}.\n")
+  }
+
+  for at, (seat, tear) in history.tears {
+    text.add("  Move {at + 1}: {players.at(seat)} tore {dolls(tear)}.\n")
+  }
+
+  text
 }
 
 fn turning_points(players: Players, review: Review) -> Text {
