@@ -67,6 +67,8 @@ pub spec fn Duel.may_tell(self, notice: Notice) -> Bool {
     :tears(tears) => runs_left_to_right(tears)
       and every tear: Tear { tears.has(tear) == @game.board.is_legal(@game.treaty, tear) }
     :moves(players, told) => @is_between(players) and told.lists(@game)
+    :judged_moves(players, told, faults) =>
+      @is_between(players) and told.lists(@game) and identical(faults, review.so_far(@game))
     :verdict(players, told) => @is_between(players) and identical(some(told), verdict.of(@game))
     :review(players, told) => @is_between(players)
       and identical(some(told), review.of(@game))
@@ -87,7 +89,7 @@ pub spec fn Duel.names_only_players(self, notice: Notice) -> Bool {
     :scene(scene) => @is_between(scene.players)
     :began(players, _) | :played(players, _, _) | :verdict(players, _) | :review(players, _) =>
       @is_between(players)
-    :moves(players, _) => @is_between(players)
+    :moves(players, _) | :judged_moves(players, _, _) => @is_between(players)
     :greeting | :help | :refused(_) | :computer_level(_) | :tears(_) | :time_is_short | :in_lobby =>
       true
   }

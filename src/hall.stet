@@ -205,13 +205,14 @@ spec fn Hall.may_tell(self, who: Name, notice: Notice) -> Bool {
   match role_in(@members, who) {
     some(:seated(host)) => @duels.get(host) is some(duel)
       and duel.may_tell(notice)
-      and notice is not :verdict(_, _)
+      and notice is not :verdict(_, _) | :judged_moves(_, _, _)
       and (duel.guest is none or duel.names_only_players(notice))
     some(:watching(host)) => @duels.get(host) is some(duel) and duel.may_tell(notice)
     some(:in_lobby) | none => notice is not :waiting(_, _)
       | :scene(_)
       | :tears(_)
       | :moves(_, _)
+      | :judged_moves(_, _, _)
       | :verdict(_, _)
       | :review(_, _)
   }
@@ -243,7 +244,7 @@ pub fn Hall.take_notices(edit self, who: Name) -> List<Frozen<Notice>> {
   }
 
   claim if role_in(old @members, who) is some(:seated(_)) {
-    not result.any(notice => notice is :verdict(_, _))
+    not result.any(notice => notice is :verdict(_, _) | :judged_moves(_, _, _))
   }
 
   @members.at_to_edit(who).take_outbox()
@@ -557,11 +558,28 @@ pub fn Hall.list_tears(edit self, edit tx: Tx, who: Name) fails Refusal {
   @tell(edit tx, who, :tears(game.board.legal_tears(game.treaty)))
 }
 
+// A player's list faults no move, since that would tell them who should win.
 pub fn Hall.list_moves(edit self, edit tx: Tx, who: Name) fails Refusal {
   duel = @duel_attended_by(who)
   if duel.game.phase is :drafting { fail Refusal.no_treaty_yet }
+  if @role_of(who) is :watching(host) { return @tell_judged_moves(edit tx, who, host) }
   players = duel.players() else panic("both seats are taken")
   @tell(edit tx, who, :moves(players, history.of(duel.game)))
+}
+
+// main.stet lets nothing else ask for the turning points of a game that isn't over. Like
+// `tell_verdict`, this returns nothing, can't fail, and changes only what a spectator is sent.
+fn Hall.tell_judged_moves(edit self, edit tx: Tx, who: Name, host: Name) fails nothing {
+  proved require role_in(@members, who) == :watching(host)
+  claim identical(self, Hall { ..old self, members: @members })
+  claim role_in(@members, who) == :watching(host)
+  claim every other: Name {
+    other == who or identical(@members.get(other), (old @members).get(other))
+  }
+
+  duel = @duels.at(host)
+  players = duel.players() else panic("both seats are taken")
+  @tell(edit tx, who, :judged_moves(players, history.of(duel.game), review.so_far(duel.game)))
 }
 
 fn Hall.duel_attended_by(self, who: Name) -> read Duel fails Refusal {

@@ -18,14 +18,15 @@ import ./time_limits { Seconds, TimeLimits }
 import ./timekeeper
 import ./verdict
 
-// Who should win is worked out only for the computer's own moves, and for two functions whose
+// Who should win is worked out only for the computer's own moves, and for three functions whose
 // claims say that they change nothing for a player until the game is over. So no other notice can
 // give it away. Values can be made at build time, so reading them is ruled out too.
-claim never uses grundy.Values.new except [verdict.of, review.of, computer.Computer.action]
-claim never uses grundy.Values.of_chain except [verdict.of, review.of, computer.Computer.action]
+claim never uses grundy.Values.new except [verdict.of, review.so_far, computer.Computer.action]
+claim never uses grundy.Values.of_chain except [verdict.of, review.so_far, computer.Computer.action]
 claim never uses computer.Computer.action except [hall.Hall.let_computer_play]
 claim never uses verdict.of except [duel.Duel.verdict]
 claim never uses duel.Duel.verdict except [hall.Hall.tell_verdict]
+claim never uses review.so_far except [review.of, hall.Hall.tell_judged_moves]
 claim never uses review.of except [hall.Hall.announce_review]
 
 // Nor can a command find it out by reading a spectator's outbox.

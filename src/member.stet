@@ -13,7 +13,9 @@ pub type Member {
   outbox: List<Frozen<Notice>> = [],  // This is private, since it may hold a verdict.
 }
   // Whatever a seated player is about to be sent, it isn't a verdict.
-  claim if @role is :seated(_) { not @outbox.any(notice => notice is :verdict(_, _)) }
+  claim if @role is :seated(_) {
+    not @outbox.any(notice => notice is :verdict(_, _) | :judged_moves(_, _, _))
+  }
 
 pub fn Member.new(now: MonotonicTime) -> Member { Member { quiet_since: now } }
 
@@ -43,5 +45,5 @@ test "a verdict that hasn't been sent is dropped when its spectator sits down" (
   for notice in unsent { member.tell(Frozen.of(notice)) }
   member.move_to(:seated("bob"))
   expect member.take_outbox().map(notice => notice.value)
-    == unsent.filter(notice => notice is not :verdict(_, _))
+    == unsent.filter(notice => notice is not :verdict(_, _) | :judged_moves(_, _, _))
 }

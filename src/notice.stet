@@ -48,6 +48,8 @@ pub type Notice =
   | review(Players, Review)
   | tears(List<Tear>)
   | moves(Players, History)
+  | judged_moves(Players, History, Review)
   | in_lobby
 
-pub fn Notice.is_verdict(self) -> Bool { self is :verdict(_, _) }
+// Judged moves count as a verdict, since they show who should win a game that isn't over.
+pub fn Notice.is_verdict(self) -> Bool { self is :verdict(_, _) | :judged_moves(_, _, _) }

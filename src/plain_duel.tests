@@ -15,6 +15,7 @@ pub data PlainDuel {
   waited: Int = 0,  // the seconds since the guest sat down, or since the last move
   turning_points: Text = "",
   deeds: List<Text> = [],
+  faults: Map<Int, Text> = Map(),  // what would have won, by the number of deeds before
   known_worths: Map<List<Int>, Int> = Map(),
 }
 
@@ -107,12 +108,13 @@ pub fn PlainDuel.choose(edit self, who: Str, choice: Str) -> Text {
   if @turn is not none { fail Refused { why: "who starts has already been chosen." } }
   if who == @drafter { fail Refused { why: "it isn't your turn." } }
 
-  @deeds.push("The choice: {who} went {choice}")
   best = @best_choice()
   if choice != best {
     @turning_points.add("  The choice: {who} went {choice}, but going {best} would have won.\n")
+    @faults[@deeds.size] = "going {best}"
   }
 
+  @deeds.push("The choice: {who} went {choice}")
   @turn = if choice == "first" { @guest() } else { @drafter }
   "{who} chooses to {if choice == "first" { "go" } else { "let {@drafter} go" }} first.\n"
 }
@@ -134,15 +136,16 @@ pub fn PlainDuel.tear(edit self, who: Str, dolls: [Int]) -> Text {
     else fail Refused { why: "the treaty doesn't permit that tear. Type tears for the list." }
 
   @moves += 1
-  @deeds.push("Move {@moves}: {who} tore {span(dolls)}")
   winning = @winning_tears()
   if winning.first() is some(better) and not winning.has(span(dolls)) {
     at = @chains.map(chain => "[{span(chain)}]").join(" ")
     @turning_points.add(
       "  Move {@moves}, at {at}: {who} tore {span(dolls)}, but {better} would have won.\n"
     )
+    @faults[@deeds.size] = better
   }
 
+  @deeds.push("Move {@moves}: {who} tore {span(dolls)}")
   @chains = outcome.chains
   @turn = @opponent(who)
   "{who} tears {span(dolls)}.\n"
@@ -254,8 +257,18 @@ pub fn PlainDuel.verdict(edit self) -> Text {
   "Verdict: {forecast}.\n  Chain values: {values} (xor {@worth(chains)}).\n"
 }
 
-pub fn PlainDuel.moves_so_far(self) -> Text {
-  "Moves so far:\n{@deeds.map(deed => "  {deed}.\n").join("")}"
+pub fn PlainDuel.moves_so_far(self, is_spectator: Bool) -> Text {
+  var text = "Moves so far:\n"
+  for at, deed in @deeds {
+    text.add("  {deed}")
+    if is_spectator and @faults.get(at) is some(better) {
+      text.add(", but {better} would have won")
+    }
+
+    text.add(".\n")
+  }
+
+  text
 }
 
 // This is empty before the choice.

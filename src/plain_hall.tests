@@ -206,7 +206,8 @@ fn PlainHall.obey(edit self, who: Str, line: Str) {
     ["moves"] => {
       duel = @duels[@duel_of(who)]
       if duel.treaty.is_empty() { fail Refused { why: "the treaty hasn't been drafted yet." } }
-      @tell(who, duel.moves_so_far())
+      is_spectator = @watched.has(who)
+      @unread[who].push(Unread { text: duel.moves_so_far(is_spectator), is_verdict: is_spectator })
     }
     ["leave"] => {
       _ = @duel_of(who)

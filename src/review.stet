@@ -1,5 +1,5 @@
-// A finished game's turning points: the places where a player could have forced a win, and gave
-// it away. The chooser can always force one, so a game with no turning point is theirs.
+// A game's turning points: the places where a player could have forced a win, and gave it
+// away. The chooser can always force one, so a game with no turning point is theirs.
 import ./board { Tear }
 import ./game { Action, Game, Move, Seat }
 import ./grundy { Values }
@@ -79,30 +79,32 @@ fn better_tear(values: Values, move: Move) -> Tear? {
   values.winning_tears(move.before).first()
 }
 
-// There's no review until the game is over, or if it ended before the starter was chosen.
-pub fn of(game: Game) -> Review? {
-  claim (result is not none) == (game.is_over() and game.starter is not none)
-  claim if result is some(review) {
-    identical(review.slips, find_slips(Values(game.treaty), game.moves))
-      and (review.better_starter is none)
-        == ((game.starter == :chooser) == Values(game.treaty).is_winning(game.opening))
-  }
+// The turning points of what has been played. Until the game is over, they're for spectators only.
+pub fn so_far(game: Game) -> Review {
+  claim identical(result.slips, find_slips(Values(game.treaty), game.moves))
+  claim (result.better_starter is none)
+    == (game.starter is none
+      or (game.starter == :chooser) == Values(game.treaty).is_winning(game.opening))
 
   // The starter that it suggests isn't the one that was chosen, and would have won for the chooser.
-  claim if result is some(review) and review.better_starter is some(better) {
+  claim if result.better_starter is some(better) {
     game.starter != better and (better is :chooser) == Values(game.treaty).is_winning(game.opening)
   }
 
-  claim if result is some(review) {
-    every seat: Seat { review.faults(seat) != is_faultless(game, seat) }
-  }
+  claim every seat: Seat { result.faults(seat) != is_faultless(game, seat) }
 
-  if not game.is_over() { return none }
-  starter = try game.starter
   values = Values(game.treaty)
   best: Seat = if values.is_winning(game.opening) { :chooser } else { :drafter }
   Review {
-    better_starter: if starter == best { none } else { best },
+    better_starter: if game.starter is none or game.starter == best { none } else { best },
     slips: find_slips(values, game.moves),
   }
+}
+
+// There's no review until the game is over, or if it ended before the starter was chosen.
+pub fn of(game: Game) -> Review? {
+  claim (result is not none) == (game.is_over() and game.starter is not none)
+  claim if result is some(review) { identical(review, so_far(game)) }
+
+  if game.is_over() and game.starter is not none { so_far(game) } else { none }
 }

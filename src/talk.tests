@@ -220,6 +220,7 @@ test "the plain hall's crowd reads every kind of finding" {
     expect seen.contains(finding)
   }
 
+  expect seen.lines().any(line => line.starts_with("  Move 2: ") and line.contains(", but "))
   expect seen.lines().any(line => line.contains("Chain values") and line.words().count() > 8)
 }
 
@@ -228,4 +229,18 @@ test "a plain `host` deals three chains of 4 to 11" {
   expect deals.all(deal => deal.size == 3)
   expect Set.of(deals.flat_map(deal => deal.map(size => Int(size))))
     == Set.of([4, 5, 6, 7, 8, 9, 10, 11])
+}
+
+test "a spectator's list of moves is dropped if they sit down before it's sent"
+    with Shared = hall.new(usual_limits) {
+  for who in people { enter(who) }
+  expect obeys("ann", "host 5 4") and obeys("bob", "join ann") and obeys("dan", "host")
+  expect obeys("ann", "draft end 2 middle 1") and obeys("bob", "second")
+  expect obeys("cat", "watch ann") and obeys("cat", "moves")
+
+  line = each("leave", "host", "solo", "join dan")
+  expect obeys("cat", line)
+  notices = shared_state.change(Shared, (state, _) => state.take_notices("cat"))
+  expect notices.any(notice => words.of(notice.value, "cat").contains("would have won"))
+    == (line == "leave")
 }

@@ -6,7 +6,7 @@ import ./name { Name }
 import ./notice { Listed, Notice, Players, Scene }
 import ./picture
 import ./refusal { Refusal }
-import ./review { Review }
+import ./review { Review, Slip }
 import ./time_limits { warning_seconds }
 import ./treaty { Place, Treaty, max_chain_size }
 import ./verdict { Verdict }
@@ -63,7 +63,9 @@ pub fn of(notice: Notice, reader: Name) -> Text {
     :verdict(players, verdict) => "Verdict: {forecast(players, verdict)}\n  {workings(verdict)}\n"
     :review(players, review) => turning_points(players, review)
     :tears(tears) => "Legal tears: {tear_list(tears)}\n"
-    :moves(players, history) => moves_so_far(players, history)
+    :moves(players, history) => moves_so_far(players, history, none, [])
+    :judged_moves(players, history, review) =>
+      moves_so_far(players, history, review.better_starter, review.slips)
     :in_lobby => "You're back in the lobby.\n"
   }
 }
@@ -204,14 +206,25 @@ table order(starter: Seat) -> Str {
   :drafter => "second"
 }
 
-fn moves_so_far(players: Players, history: History) -> Text {
+// This and the next end the line of a choice or a tear. `better` is what would have kept a win that
+// it gave away.
+fn choice_ending(better: Seat?) -> Text {
+  if better is some(starter) { ", but going {order(starter)} would have won.\n" } else { ".\n" }
+}
+
+fn tear_ending(better: Tear?) -> Text {
+  if better is some(tear) { ", but {dolls(tear)} would have won.\n" } else { ".\n" }
+}
+
+fn moves_so_far(players: Players, history: History, better_starter: Seat?, slips: [Slip]) -> Text {
   var text = "Moves so far:\n  The draft: {players.drafter} permitted {terms(history.treaty)}.\n"
   if history.starter is some(starter) {
-    text.add("  The choice: {players.chooser} went {order(starter)}.\n")
+    text.add("  The choice: {players.chooser} went {order(starter)}{choice_ending(better_starter)}")
   }
 
   for at, (seat, tear) in history.tears {
-    text.add("  Move {at + 1}: {players.at(seat)} tore {dolls(tear)}.\n")
+    better = slips.first_where(slip => slip.at == at)?.better
+    text.add("  Move {at + 1}: {players.at(seat)} tore {dolls(tear)}{tear_ending(better)}")
   }
 
   text
@@ -219,17 +232,16 @@ fn moves_so_far(players: Players, history: History) -> Text {
 
 fn turning_points(players: Players, review: Review) -> Text {
   var points = List<Text>()
-  if review.better_starter is some(starter) {
-    (chosen, better) = if starter is :chooser { ("second", "first") } else { ("first", "second") }
+  if review.better_starter is some(better) {
     points.push(
-      "  The choice: {players.chooser} went {chosen}, but going {better} would have won.\n"
+      "  The choice: {players.chooser} went {order(better.other())}{choice_ending(better)}"
     )
   }
 
   for slip in review.slips {
     points.push(
       "  Move {slip.at + 1}, at {chain_list(slip.move.before)}: {players.at(slip.move.seat)} tore "
-        + "{dolls(slip.move.tear)}, but {dolls(slip.better)} would have won.\n"
+        + "{dolls(slip.move.tear)}{tear_ending(slip.better)}"
     )
   }
 
