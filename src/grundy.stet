@@ -81,6 +81,36 @@ pub fn Values.winning_tears(self, board: Board) -> List<Tear> {
   board.legal_tears(@treaty).filter(tear => not @is_winning(board.after(tear)))
 }
 
+// The leftmost winning tear. This makes no boards, since any spectator may ask for one at every
+// move of a game, while its clock runs.
+pub fn Values.first_winning_tear(self, board: Board) -> Tear? {
+  claim (result is not none) == @is_winning(board)
+  claim if result is some(tear) {
+    board.is_legal(@treaty, tear) and not @is_winning(board.after(tear))
+  }
+
+  whole = @of_board(board)
+  for chain in board.chains {
+    if @first_tear_leaving(chain, @of_chain(chain) ^ whole) is some(tear) { return tear }
+  }
+
+  none
+}
+
+// The leftmost tear of a chain that leaves pieces worth `value`.
+fn Values.first_tear_leaving(self, chain: Chain, value: u8) -> Tear? {
+  for first in chain.first..chain.last + 1 {
+    for last in first..chain.last + 1 {
+      if @by_size[first - chain.first] ^ @by_size[chain.last - last] == value
+          and chain.permits(@treaty, Tear { first, last }) {
+        return Tear { first, last }
+      }
+    }
+  }
+
+  none
+}
+
 // A position is called winning exactly when some legal tear leaves the opponent a losing one.
 pub proof fn winning_means_leaving_a_loss(values: Values, board: Board) {
   claim values.is_winning(board) == any tear: Tear {

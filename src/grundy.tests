@@ -1,3 +1,4 @@
+import ./board { Deal }
 import ./treaty { Clause, Place }
 
 fn anywhere(size: Int) -> List<Clause> {
@@ -62,5 +63,20 @@ test "a position is called winning when a search of every game wins it" (
   for tear in values.winning_tears(board) {
     sizes = board.after(tear).chains.map(chain => Int(chain.size()))
     expect not wins_by_search(clauses, sizes, edit known)
+  }
+}
+
+test "the first winning tear is the first in the list of them" (
+  clauses: List<Clause>,
+  deal: Deal,
+  picks: [u8; 6],
+) {
+  values = Values(Treaty(clauses))
+  var board = Board(deal)
+  for pick in picks {
+    expect values.first_winning_tear(board) == values.winning_tears(board).first()
+    tears = board.legal_tears(values.treaty)
+    if tears.is_empty() { return }
+    board = board.after(tears[pick % tears.size])
   }
 }

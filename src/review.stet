@@ -74,9 +74,8 @@ fn better_tear(values: Values, move: Move) -> Tear? {
   claim (result is not none) == gave_away_win(values, move)
   claim if result is some(tear) { keeps_win(values, move, tear) }
 
-  proof grundy.winning_means_leaving_a_loss(values, move.before)
   if not values.is_winning(move.before.after(move.tear)) { return none }
-  values.winning_tears(move.before).first()
+  values.first_winning_tear(move.before)
 }
 
 // The turning points of what has been played. Until the game is over, they're for spectators only.
