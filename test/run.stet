@@ -53,6 +53,34 @@ fn xor(sizes: [Int]) -> Int {
   total
 }
 
+// A second crowd comes late, and all ask at once. So does a player, whose list faults nothing.
+fn list_longest_game(port: net.Port, edit player: Client, torn: [Int], slips: Int) {
+  var crowd = List.filled_by(crowd_size, i => Client(port, "late-{i}"))
+  for edit fan in crowd { _ = fan.say("watch ann", "Chain values") }
+  for edit fan in crowd {
+    fan.connection.send("moves\n")
+    fan.connection.flush()
+  }
+
+  last = "Move {torn.size}: "
+  listed = player.say("moves", last)
+  moves = List.filled_by(
+    torn.size,
+    at => "  Move {at + 1}: {if at % 2 == 0 { "bob" } else { "ann" }} tore {torn[at]}",
+  )
+  if not listed.ends_with("{moves.join(".\n")}.\n") or listed.contains("would have won") {
+    panic("a player's list is wrong")
+  }
+
+  for edit fan in crowd {
+    lines = fan.read_until(last).lines().last_items(torn.size).map(line => Text(line))
+    if lines.map(line => Text(line.cut(',').0.trim_suffix("."))) != moves
+        or lines.count(line => line.contains("would have won")) != slips {
+      panic("a spectator's list is wrong")
+    }
+  }
+}
+
 fn play_longest_game(port: net.Port) {
   var ann = Client(port, "ann"), bob = Client(port, "bob")
   var players_saw = ann.say("host{" 20".repeat(9)}", "join ann")
@@ -77,6 +105,8 @@ fn play_longest_game(port: net.Port) {
     listed = sizes_before.map(size => "{size}").join(" ")
     values = "  Chain values: {listed} (xor {xor(sizes_before)}).\n"
     doll = if move < 90 { 2 * move + 2 } else { 2 * (move - 90) + 1 }
+    if move == 179 { list_longest_game(port, edit ann, torn, slips) }
+
     edit player = if move % 2 == 0 { bob } else { ann }
     players_saw += player.say("tear {doll}", "tears {doll}.")
     for edit fan in crowd {
