@@ -89,6 +89,8 @@ pub fn Values.first_winning_tear(self, board: Board) -> Tear? {
     board.is_legal(@treaty, tear) and not @is_winning(board.after(tear))
   }
 
+  proof winning_means_leaving_a_loss(self, board)
+  proof winning_tears_cancel_total(self, board)
   whole = @of_board(board)
   for chain in board.chains {
     if @first_tear_leaving(chain, @of_chain(chain) ^ whole) is some(tear) { return tear }
@@ -99,6 +101,12 @@ pub fn Values.first_winning_tear(self, board: Board) -> Tear? {
 
 // The leftmost tear of a chain that leaves pieces worth `value`.
 fn Values.first_tear_leaving(self, chain: Chain, value: u8) -> Tear? {
+  claim if result is some(tear) {
+    tear_leaves(self, chain, tear, value)
+  } else {
+    every tear: Tear { not tear_leaves(self, chain, tear, value) }
+  }
+
   for first in chain.first..chain.last + 1 {
     for last in first..chain.last + 1 {
       if @by_size[first - chain.first] ^ @by_size[chain.last - last] == value

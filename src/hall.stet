@@ -148,6 +148,44 @@ spec fn Hall.is_at_a_game(self, who: Name) -> Bool {
     and duel.guest is not none
 }
 
+pub spec fn Hall.is_at_a_drafted_game(self, who: Name) -> Bool {
+  role_in(@members, who) is some(:seated(host) | :watching(host))
+    and @duels.get(host) is some(duel)
+    and duel.game.phase is not :drafting
+}
+
+// Whether every duel, with its game and its clock, is as it was, and so is every other member. This
+// one is still in the same place.
+pub spec fn Hall.differs_only_for(self, earlier: Hall, who: Name) -> Bool {
+  identical(self, Hall { ..earlier, members: @members })
+    and role_in(@members, who) == role_in(earlier.members, who)
+    and every other: Name {
+      other == who or identical(@members.get(other), earlier.members.get(other))
+    }
+}
+
+// The notice that this member has been given, if they've been given exactly one.
+spec fn Hall.only_new_notice(self, earlier: Hall, who: Name) -> Notice? {
+  before = (try earlier.members.get(who)).unsent()
+  unsent = (try @members.get(who)).unsent()
+  if unsent.size == before.size + 1 and unsent.starts_with(before) {
+    unsent[before.size].value
+  } else {
+    none
+  }
+}
+
+// Whether this member has been given just a list of their duel's moves, judged if they're watching.
+pub spec fn Hall.has_listed_moves(self, earlier: Hall, who: Name) -> Bool {
+  @only_new_notice(earlier, who) is some(notice)
+    and @may_tell(who, notice)
+    and if role_in(@members, who) is some(:watching(_)) {
+      notice is :judged_moves(_, _, _)
+    } else {
+      notice is :moves(_, _)
+    }
+}
+
 spec fn Hall.keeps_other_duels(self, earlier: Hall, host: Name) -> Bool {
   every other: Name {
     other == host or identical(@duels.get(other), earlier.duels.get(other))
@@ -257,6 +295,8 @@ fn Hall.tell_all(edit self, edit tx: Tx, names: [Name], notice: Notice) {
   claim every other: Name {
     names.has(other) or identical(@members.get(other), (old @members).get(other))
   }
+
+  claim if names is [who] { identical(@only_new_notice(old self, who), some(notice)) }
 
   frozen = Frozen.of(notice)
   for who in names {
@@ -560,6 +600,10 @@ pub fn Hall.list_tears(edit self, edit tx: Tx, who: Name) fails Refusal {
 
 // A player's list faults no move, since that would tell them who should win.
 pub fn Hall.list_moves(edit self, edit tx: Tx, who: Name) fails Refusal {
+  claim succeeds == (old self).is_at_a_drafted_game(who)
+  claim @differs_only_for(old self, who)
+  claim if succeeds { @has_listed_moves(old self, who) }
+
   duel = @duel_attended_by(who)
   if duel.game.phase is :drafting { fail Refusal.no_treaty_yet }
   if @role_of(who) is :watching(host) { return @tell_judged_moves(edit tx, who, host) }
@@ -571,11 +615,7 @@ pub fn Hall.list_moves(edit self, edit tx: Tx, who: Name) fails Refusal {
 // `tell_verdict`, this returns nothing, can't fail, and changes only what a spectator is sent.
 fn Hall.tell_judged_moves(edit self, edit tx: Tx, who: Name, host: Name) fails nothing {
   proved require role_in(@members, who) == :watching(host)
-  claim identical(self, Hall { ..old self, members: @members })
-  claim role_in(@members, who) == :watching(host)
-  claim every other: Name {
-    other == who or identical(@members.get(other), (old @members).get(other))
-  }
+  claim @differs_only_for(old self, who) and @has_listed_moves(old self, who)
 
   duel = @duels.at(host)
   players = duel.players() else panic("both seats are taken")

@@ -6,6 +6,8 @@ import ./treaty { Treaty }
 pub data History { treaty: Treaty, starter: Seat?, tears: List<(Seat, Tear)> }
 
 pub fn of(game: Game) -> History {
+  claim result.lists(game)
+
   History {
     treaty: game.treaty,
     starter: game.starter,

@@ -148,6 +148,12 @@ fn carry_out(edit state: Hall, edit tx: Tx, who: Name, order: Command, now: Mono
     every host: Name { state.keeps_game(old state, host) }
   }
 
+  claim if order is :moves {
+    succeeds == (old state).is_at_a_drafted_game(who)
+      and state.differs_only_for(old state, who)
+      and (fails or state.has_listed_moves(old state, who))
+  }
+
   // A command moves nobody from place to place but its sender, unless it closes their duel.
   claim before Hall.host(who: mover) { mover == who }
   claim before Hall.solo(who: mover) { mover == who }

@@ -28,6 +28,10 @@ spec fn pieces_value(values: Values, chain: Chain, tear: Tear) -> u8 {
   values.by_size[tear.first - chain.first] ^ values.by_size[chain.last - tear.last]
 }
 
+spec fn tear_leaves(values: Values, chain: Chain, tear: Tear, value: u8) -> Bool {
+  chain.permits(values.treaty, tear) and pieces_value(values, chain, tear) == value
+}
+
 proof fn total_of_parts(values: Values, front: [Chain], back: [Chain]) {
   claim total(values, front + back) == total(values, front) ^ total(values, back)
 
@@ -57,6 +61,20 @@ proof fn total_after(values: Values, board: Board, at: Int, tear: Tear) {
   total_of_parts(values, front + chain.pieces(tear), back)
   total_of_parts(values, front, chain.pieces(tear))
   total_of_pieces(values, chain, tear)
+}
+
+// A tear wins just when it changes its chain's value by the whole board's.
+proof fn winning_tears_cancel_total(values: Values, board: Board) {
+  claim every at, chain in board.chains {
+    every tear: Tear {
+      if chain.permits(values.treaty, tear) {
+        (total(values, board.after(tear).chains) == 0)
+          == tear_leaves(values, chain, tear, values.of_chain(chain) ^ total(values, board.chains))
+      }
+    }
+  } by {
+    total_after(values, board, at, tear)
+  }
 }
 
 proof fn tear_changes_total(values: Values, board: Board, tear: Tear) {
