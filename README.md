@@ -24,6 +24,7 @@ Connect with any line-by-line client, such as `nc 127.0.0.1 9000`, and type a na
 | `first`, `second` | Chooses when you tear |
 | `tear 4`, `tear 4-6` | Tears out these dolls |
 | `tears`, `look` | Lists the legal tears, or shows the duel again |
+| `moves` | Lists the draft, the choice and the tears so far (see below) |
 | `leave`, `quit` | Goes back to the lobby, or disconnects. Either forfeits your game |
 | `help` | Lists the commands |
 
@@ -37,6 +38,16 @@ Here's a short game for three clients, named ann, bob and cat:
 | ann | `draft end 2 middle 1` | bob should win, by going first. |
 | bob | `first` | bob should win, by tearing 3. |
 | bob | `tear 1-2` | ann should win, by tearing 3-4 or 4 or 4-5 or 6-7 or 7 or 8 or 8-9. |
+
+If ann then tears 7, cat's `moves` gets this, however late she came:
+
+    Moves so far:
+      The draft: ann permitted 2 from an end; 1 from the middle.
+      The choice: bob went first.
+      Move 1: bob tore 1-2, but 3 would have won.
+      Move 2: ann tore 7.
+
+A player's list has the same moves, but never says what would have won, since that's as good as a verdict. Players find out in the review.
 
 ## Playing the computer
 
@@ -74,12 +85,17 @@ The server first decides what to tell someone, as a *notice*, and then puts that
 - A spectator's verdict is of the game that they're watching, as it stood when the verdict was given. Its winning tears are exactly those that leave a loss, and it has every chain's value, in order.
 - A review faults exactly the choice and the tears that gave away a win, and what it suggests would have kept the win. The moves that it judges are those that led from the first chains to the last.
 
+**The moves so far**
+- `moves` is accepted exactly when its sender is at a duel whose treaty has been drafted. They get one notice, which has that duel's treaty, its choice, and each tear and who made it, once and in the order of play.
+- A spectator's list faults exactly the choice and the tears that gave away a win, and what it suggests would have kept the win. A player's faults nothing. That each suggestion is printed on its own move's line, and is the leftmost, is only tested.
+- The command changes no game or clock, moves nobody, and tells nobody else anything.
+
 **Dolls**
 - A duel starts with the chains that were dealt, and a tear parts only the dolls on its two sides.
 - Dolls never rejoin or come back, whatever command anyone gives and whoever connects or leaves. Nor is a treaty, a choice or a move ever undone.
 
 **Verdicts stay with spectators**
-- No verdict, of any duel, is ever among a seated player's waiting notices, and nobody is given a review of a game that isn't over.
+- No verdict or spectator's list of moves, of any duel, is ever among a seated player's waiting notices, and nobody is given a review of a game that isn't over.
 - Until a game is over, chain values reach nothing but its spectators' notices, which no command can read, and the computer's own moves if it's playing. So no other reply or refusal can depend on them, except through those moves.
 - The board and treaty that a player is shown are the game's own, and `tears` gives exactly the legal tears, from left to right.
 - A player who has an opponent is told no name but the two players', so nobody can pass them a verdict as a name.
@@ -117,7 +133,7 @@ These take the time as it's given to them.
 - That clocks and silences are looked at promptly and by the real time, whatever anyone sends or leaves unread, and that the options set their lengths.
 - Races, slow readers, shutdown, and that a lost connection gives up its own name and seat.
 
-For the first four, a random crowd types into both the server and a plain version of it that searches every game, and every word that they read has to match, during a shutdown too, and as time passes. Those games have at most 11 dolls. Some are against the computer, and the plain version checks that each of its moves is one that its level allows. A script plays the largest game through the built server, before 200 spectators, and checks its chain values and how many slips its review has. It also lets both time limits run out on the real clock, plays the computer on the largest chains, and beats the hard one 1,000 times with perfect play. Chain values are also compared with the published ones for Kayles, Dawson's Kayles and Nim.
+For the first four, a random crowd types into both the server and a plain version of it that searches every game, and every word that they read has to match, during a shutdown too, and as time passes. Those games have at most 11 dolls. Some are against the computer, and the plain version checks that each of its moves is one that its level allows. A script plays the largest game through the built server, before 200 spectators, and checks its chain values and how many slips its review has. Just before the end, 200 more come and all ask for its moves at once. It also lets both time limits run out on the real clock, plays the computer on the largest chains, and beats the hard one 1,000 times with perfect play. Chain values are also compared with the published ones for Kayles, Dawson's Kayles and Nim.
 
 ## What's checked at run time
 
