@@ -1,5 +1,5 @@
 // A game's turning points: the places where a player could have forced a win, and gave it
-// away. The chooser can always force one, so a game with no turning point is theirs.
+// away. The chooser can always force one, so a game played out with no turning point is theirs.
 import ./board { Tear }
 import ./game { Action, Game, Move, Seat }
 import ./grundy { Values }
