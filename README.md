@@ -79,11 +79,13 @@ Someone who isn't playing or watching a duel with both seats taken is disconnect
 
 The server first decides what to tell someone, as a *notice*, and then puts that into words. The proofs stop at the notice, and start from a command that has already been read. They trust the library that holds the shared state.
 
+They don't cover when the server closes a connection, which is only tested. A closed connection counts as leaving, and so forfeits a game. Even in a game, the server closes one that stalls for a minute, partway through a line or by not reading what it's sent.
+
 **Who should win**
 - A position is called winning exactly when some legal tear leaves the opponent a losing one. That holds for every treaty and position.
 - `end`, `middle` and `whole` permit just the tears that the drafter is told they do.
-- A spectator's verdict is of the game that they're watching, as it stood when the verdict was given. Its winning tears are exactly those that leave a loss, and it has every chain's value, in order.
-- A review faults exactly the choice and the tears that gave away a win, and what it suggests would have kept the win. The moves that it judges are those that led from the first chains to the last.
+- A spectator's verdict is of the game that they're watching, as it stood when the verdict was given. Its winning tears are exactly those that leave the opponent a losing position, and it has every chain's value, in order.
+- A review faults exactly the choice and the tears that gave away a win, and what it suggests would have kept the win. It judges the moves that were really played.
 
 **The moves so far**
 - `moves` is accepted exactly when its sender is at a duel whose treaty has been drafted. They get one notice, which has that duel's treaty, its choice, and each tear and who made it, once and in the order of play.
@@ -96,7 +98,7 @@ The server first decides what to tell someone, as a *notice*, and then puts that
 
 **Verdicts stay with spectators**
 - No verdict or spectator's list of moves, of any duel, is ever among a seated player's waiting notices, and nobody is given a review of a game that isn't over.
-- Until a game is over, chain values reach nothing but its spectators' notices, which no command can read, and the computer's own moves if it's playing. So no other reply or refusal can depend on them, except through those moves.
+- Until a game is over, its chain values are used only for its spectators' notices, and for the computer's own moves if it's playing. No command can read those notices, so nothing else that a player is told can depend on the values, except through the computer's moves.
 - The board and treaty that a player is shown are the game's own, and `tears` gives exactly the legal tears, from left to right.
 - A player who has an opponent is told no name but the two players', so nobody can pass them a verdict as a name.
 - There's no verdict until both seats are taken, and a seat never changes hands.
@@ -104,7 +106,7 @@ The server first decides what to tell someone, as a *notice*, and then puts that
 
 **Taking turns**
 - A connection hosts, plays the computer, joins, watches, plays, leaves and collects notices only under the name that it was granted, and nobody else is granted that name while it's held.
-- A member collects all of their own notices and nobody else's, and does so once more after `quit`.
+- A connection picks up all the notices that are waiting for its own name, and nobody else's. It does so once more after `quit`.
 - A draft, a choice or a tear is accepted exactly when its sender has the seat whose turn it is, and the rules allow it. The seat that was chosen tears first, and then they alternate.
 - Only a player's own move or departure, the computer's answer to a move, or the clock, changes or ends their game.
 - Unless someone forfeits, a game goes on for just as long as a tear can be made, and the last tear wins it. The duel closes after that tear, or when a player leaves or runs out of time.
@@ -112,28 +114,29 @@ The server first decides what to tell someone, as a *notice*, and then puts that
 **The computer**
 - The hard computer never gives away a win, by its choice or by a tear, and no review that's sent faults it.
 - At every level, it moves only on its own turn, the rules allow each of its moves, and it never tears for its opponent.
-- No command leaves a duel waiting for it, so it can't run out of time. That's of the commands that finish: that it always finds a move is only tested.
+- No command leaves a duel waiting for it, so it can't run out of time. That it always finds a move, and doesn't fail or hang, is only tested.
 - Its moves are made and told by the same code as a person's, and its turn sends no other notice.
-- `solo` is accepted exactly when its sender isn't seated, and gives the computer the seat and the level that were asked for. No member has its name.
+- `solo` starts a duel for anyone who isn't seated. It's proved that a seated player can't start one, and that the computer gets the seat and the level that were asked for. That everyone else's `solo` does start one is only tested.
+- No person can have its name.
 
 **Time limits**
 
-These take the time as it's given to them.
+These trust the times that they're given. A move's time is when the server carries it out, which on a flooded server can be many seconds after it was sent.
 - A duel has a clock exactly when both seats are taken. The join or `solo`, and each accepted move, start a whole turn, and no other accepted command, or anything at another duel, changes it.
 - When a duel's clock is looked at, the game ends exactly if that turn has lasted its whole length. The loser is never a player who was waiting for their opponent. Before each such ending, the server checks that no shutdown has begun.
-- When someone is considered for dropping as idle, they're dropped exactly if they aren't at a duel that has both players, and their silence has lasted the limit. That ends no game that has both players, and nobody is considered while they have notices to collect.
+- When the server checks whether someone is idle, it decides to drop them exactly if they aren't at a duel that has both players, and their silence has lasted the limit. It never does so while they have notices waiting, and that decision ends no game that has both players.
 
 ## What's only tested
 
 - Reading commands, the wording and the pictures, and so that the words say what the notice does.
-- That each notice is sent when it's due, and that no extra notice or choice of refusal carries a hint that was worked out some other way than by chain values.
+- That each notice is sent when it's due, that an announcement such as "bob tears 3" names the move that was made, and that no extra notice or choice of refusal carries a hint that was worked out some other way than by chain values.
 - Who may join or watch, the list of duels, who wins a forfeit, that `look`, `tears`, `duels` and `help` answer the one who asked, and that a refused command changes nothing.
 - How the easy and normal computers play, the terms of the computer's treaties, and that its random picks vary and its choice is a real one.
 - When a silence begins, and who is warned of the time and when.
 - That clocks and silences are looked at promptly and by the real time, whatever anyone sends or leaves unread, and that the options set their lengths.
 - Races, slow readers, shutdown, and that a lost connection gives up its own name and seat.
 
-For the first four, a random crowd types into both the server and a plain version of it that searches every game, and every word that they read has to match, during a shutdown too, and as time passes. Those games have at most 11 dolls. Some are against the computer, and the plain version checks that each of its moves is one that its level allows. A script plays the largest game through the built server, before 200 spectators, and checks its chain values and how many slips its review has. Just before the end, 200 more come and all ask for its moves at once. It also lets both time limits run out on the real clock, plays the computer on the largest chains, and beats the hard one 1,000 times with perfect play. Chain values are also compared with the published ones for Kayles, Dawson's Kayles and Nim.
+For the first four of these points, a random crowd types into both the server and a plain version of it that searches every game, and every word that they read has to match, during a shutdown too, and as time passes. Those games have at most 11 dolls. Some are against the computer, and the plain version checks that each of its moves is one that its level allows. A script plays the largest game through the built server, before 200 spectators, and checks its chain values and how many slips its review has. Just before the end, 200 more come and all ask for its moves at once. It also lets both time limits run out on the real clock, plays the computer on the largest chains, and beats the hard one 1,000 times with perfect play. Chain values are also compared with the published ones for Kayles, Dawson's Kayles and Nim.
 
 ## What's checked at run time
 
