@@ -1368,3 +1368,26 @@ test "the longest list has the review's suggestions" with scenarios {
     expect faulted == reviewed.map(line => "{line.cut(',').0}:{line.cut(':').1 else ""}")
   })
 }
+
+test "the choice can be given in the words that asked for it" with scenarios {
+  with_server(() => {
+    play_from_draft([])
+    expect say("ann", "tear first") == "Sorry: it isn't your turn.\n"
+    expect say("bob", "tear first please")
+      == "Sorry: name dolls that are side by side, as in: tear 4, or tear 4-6\n"
+
+    seen = say("bob", "tear first")
+    expect seen.starts_with("bob chooses to go first.\n") and seen.ends_with("Your tear.\n")
+    expect receive("ann").starts_with("bob chooses to go first.\n")
+    expect say("bob", "tear second") == "Sorry: who starts has already been chosen.\n"
+  })
+}
+
+test "the choice's own words work against the computer, and not in the lobby" with scenarios {
+  with_server(() => {
+    sign_in(["cat"])
+    expect say("cat", "tear first") == "Sorry: you aren't playing.\n"
+    _ = say("cat", "solo hard 5 4")
+    expect say("cat", "Tear Second").starts_with("cat chooses to let computer go first.\n")
+  })
+}
