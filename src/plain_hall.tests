@@ -235,6 +235,7 @@ fn PlainHall.play(edit self, at: Int, who: Str, words: [Str]) {
       treaty: List<(Text, Int)> = words[1..].chunks(2).map(pair => ("{pair[0]}", number(pair[1])))
       @duels[at].draft(who, treaty)
     }
+    ["tear", choice] if choice is "first" | "second" => @duels[at].choose(who, choice)
     ["tear", span] => {
       (first, last) = span.cut('-')
       count = number(last else first) - number(first) + 1
@@ -261,6 +262,11 @@ fn any_draft(edit rng: Rng) -> Text {
   line
 }
 
+// The prompt asks "Will you tear first or second?", so an answer may have the verb or not.
+fn any_choice(edit rng: Rng) -> Text {
+  pick(edit rng, ["", "tear "]) + pick(edit rng, ["first", "second"])
+}
+
 fn any_solo(edit rng: Rng) -> Text {
   level = pick(edit rng, ["", "easy", "normal", "hard"])
   "solo {pick(edit rng, ["", "draft"])} {level} {pick(edit rng, deals)}"
@@ -275,7 +281,7 @@ fn any_line(edit rng: Rng) -> Text {
     "join {pick(edit rng, people + ["computer"])}",
     "watch {pick(edit rng, people + ["computer"])}",
     any_draft(edit rng),
-    pick(edit rng, ["first", "second"]),
+    any_choice(edit rng),
     "tear {doll}-{doll + rng.below(3)}",
     "look",
     "tears",
@@ -290,7 +296,7 @@ pub fn PlainHall.make_up_line(self, edit rng: Rng, who: Str) -> Text {
   if @played_by(who) is some(at) {
     duel = @duels[at]
     if duel.treaty.is_empty() { return any_draft(edit rng) }
-    if duel.turn is none { return pick(edit rng, ["first", "second"]) }
+    if duel.turn is none { return any_choice(edit rng) }
     return "tear {pick(edit rng, duel.legal_tears())}"
   }
 
