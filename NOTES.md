@@ -31,6 +31,7 @@
 - A duel starts with 1 to 9 chains of 1 to 20 dolls. A `host` or `solo` with no sizes deals three chains of 4 to 11.
 - The treaty is drafted once both seats are taken, can't be changed, and has to permit at least one tear of the chains.
 - A tear takes neighboring dolls from one chain. One from the middle has to leave a doll on each side. One from an end may take the whole chain, so "two from an end" takes a chain of two.
+- `tear first` and `tear second` are refused just when and as `first` and `second` are. With any further word they're refused as a bad tear.
 - `tear 4 5 6` means `tear 4-6`. `tear 4 6` is refused, since it could mean two dolls or three.
 - `tears` and a verdict list tears from left to right. A review suggests the leftmost tear that would have won.
 - `moves` works wherever `tears` does, is otherwise refused in the same words, and answers only the one who asked. It lists the draft, the choice once it's made, and the tears from 1, the computer's too. For a spectator, each that gave away a win ends as in the review, with the same suggestion.

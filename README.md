@@ -21,7 +21,7 @@ Connect with any line-by-line client, such as `nc 127.0.0.1 9000`, and type a na
 | `join ann` | Sits down against ann. You'll choose who starts |
 | `watch ann` | Watches ann's duel, with verdicts |
 | `draft end 2 middle 1 3` | Permits tearing 2 dolls from an end, or 1 or 3 from the middle. `whole 4` permits taking a chain of exactly 4 |
-| `first`, `second` | Chooses when you tear |
+| `first`, `second` | Chooses when you tear. `tear first` and `tear second` mean the same |
 | `tear 4`, `tear 4-6` | Tears out these dolls |
 | `tears`, `look` | Lists the legal tears, or shows the duel again |
 | `moves` | Lists the draft, the choice and the tears so far (see below) |

@@ -34,8 +34,8 @@ pub fn parse(line: Str) -> Command? fails Refusal {
     ["join", who] => :join(name.parse(who) else fail Refusal.no_such_duel)
     ["watch", who] => :watch(name.parse(who) else fail Refusal.no_such_duel)
     ["draft", ..] => :play(:draft(parse_treaty(words[1..]) else fail Refusal.bad_treaty))
-    ["first"] => :play(:choose(:chooser))
-    ["second"] => :play(:choose(:drafter))
+    ["first"] | ["tear", "first"] => :play(:choose(:chooser))
+    ["second"] | ["tear", "second"] => :play(:choose(:drafter))
     ["tear", ..] => :play(:tear(parse_tear(words[1..]) else fail Refusal.bad_tear))
     ["look"] => :look
     ["tears"] => :tears

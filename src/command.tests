@@ -56,6 +56,12 @@ test "a tear is a doll, a range, or a run of neighbors" {
   expect parse("tear {bad}") fails :bad_tear
 }
 
+test "a choice may follow `tear`, with no further word" {
+  choice = each("first", "SECOND")
+  expect parse("Tear {choice}") == parse(choice)
+  expect parse(each("tear {choice} please", "tear {choice} 3", "tear 3 {choice}")) fails :bad_tear
+}
+
 test "no line panics" (verb: Text, rest: Text) {
   _ = parse("{each(verb, "host", "solo", "join", "draft", "tear")} {rest}") catch _ { none }
 }
