@@ -1391,3 +1391,40 @@ test "the choice's own words work against the computer, and not in the lobby" wi
     expect say("cat", "Tear Second").starts_with("cat chooses to let computer go first.\n")
   })
 }
+
+test "a half-typed line is kept, and costs neither player their game" with scenarios {
+  with_options("--turn 100", () => {
+    play_opening()
+    start = checkpoint()
+    expect send("bob", "tear 3") == "" and send("ann", "te") == ""
+    expect receive_until("bob", start, 65s) == ""
+    expect receive_until("bob", start, 71s) == "You have 30 seconds left.\n"
+    for seen in [say("bob", ""), receive("ann")] { expect seen.starts_with("bob tears 3.\n") }
+    for seen in [say("ann", "ar 1-2"), receive("bob")] {
+      expect seen.starts_with("ann tears 1-2.\n")
+    }
+  })
+}
+
+test "a half-typed line leaves the idle limit as it was" with scenarios {
+  with_options("--idle 70", () => {
+    start = checkpoint()
+    sign_in(["dan"])
+    expect send("dan", "he") == "" and receive_until("dan", start, 65s) == ""
+    expect send("dan", "l") == "" and receive_until("dan", start, 69.9s) == ""
+    expect is_dropped_as_idle("dan")
+  })
+}
+
+const took_too_long = "Sorry: that took too long. Goodbye.\n"
+
+test "a newcomer has a minute for their name, however they start on it" with scenarios {
+  with_options("--idle 70", () => {
+    start = checkpoint()
+    _ = receive("eve")
+    wait(each(0s, 40s))
+    expect send("eve", "ev") == "" and receive_until("eve", start, 59.9s) == ""
+    reply = write_bytes("eve", "", 1s)
+    expect reply.bytes() == took_too_long and reply.is_closed()
+  })
+}
