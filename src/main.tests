@@ -1428,3 +1428,51 @@ test "a newcomer has a minute for their name, however they start on it" with sce
     expect reply.bytes() == took_too_long and reply.is_closed()
   })
 }
+
+// All that dan types to get somewhere. bob's duel has no second player, and ann's has.
+table Arrival     | text: Str {
+  nameless        | ""
+  refused_a_name  | "bob\n"
+  lobby           | "dan\n"
+  hosting         | "dan\nhost 3\n"
+  watching_a_host | "dan\nwatch bob\n"
+  watching_a_game | "dan\nwatch ann\n"
+  waiting_to_move | "dan\njoin bob\n"
+  about_to_move   | "dan\nsolo draft 3\n"
+}
+
+// Has dan arrive, and then send each piece at its step, with no end of line. Returns what he and
+// bob read at each step, which is ten seconds, until he's dropped.
+fn time_line(arrival: Arrival, pieces: [(Int, Text)]) -> List<(Text, Text)> {
+  var seen = List<(Text, Text)>()
+  with_options("--turn 100 --idle 130", () => {
+    sign_in(["ann", "bob", "cat"])
+    for (who, line) in [("ann", "host 3"), ("cat", "join ann"), ("bob", "host 3")] {
+      _ = say(who, line)
+    }
+
+    start = checkpoint()
+    _ = send("dan", arrival.text)
+    for step in 0..25 {
+      wait(10s * step + 5s - since(start))
+      text = pieces.filter(piece => piece.0 == step).map(piece => piece.1).join("")
+      reply = write_bytes("dan", text, 1s)
+      seen.push((reply.bytes().utf8_lossy(), receive("bob")))
+      if reply.is_closed() { break }
+    }
+  })
+
+  seen
+}
+
+type Step = Int where 0 <= it < 25
+
+test "part of a line brings everyone just what silence would, and no sooner or later" (
+  arrival: Arrival,
+  typing: [(Step, PieceSize); 4],
+) with scenarios {
+  // Over 512 bytes can't be a name, and are refused at once.
+  most = if arrival is :nameless | :refused_a_name { 128 } else { 700 }
+  pieces = typing.map(((step, size)) => (Int(step), "x".repeat(min(size, most))))
+  expect time_line(arrival, pieces) == time_line(arrival, [])
+}
