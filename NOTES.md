@@ -18,11 +18,12 @@
 12. The list that `moves` gives me has every move of my duel, once each and in the order of play, however late I came.
 13. That list never faults a move that didn't really give away a win, and what it suggests would have kept the win.
 14. Asking for that list changes nothing in the game or on its clock.
+15. Part of a line never costs me my game or my place sooner than silence would, and gains me no time.
 
 ## Other rules
 - A name is 1 to 20 letters, digits, `-` or `_`, and is held until its connection ends. Names and commands ignore case. `computer` is always taken.
-- A first line that isn't a name closes the connection, and so does a minute of silence before one, whatever `--idle` is. After that, a mistyped command or a line over 512 bytes is just refused.
-- Even in a game, someone is dropped after a minute of silence partway through a line, or of not reading what they're sent. An idle person whose replies are backed up is dropped once they've read them, or by that minute.
+- A first line that isn't a name closes the connection, as soon as it ends or passes 512 bytes. So does a minute without a whole line, whatever `--idle` is, counted from each time that the name is asked for. After that, a mistyped command or a line over 512 bytes is just refused.
+- Even in a game, someone is dropped after a minute of not reading what they're sent. An idle person whose replies are backed up is dropped once they've read them, or by that minute.
 - Any whole line ends an idle silence, even one that's blank or refused. Part of a line doesn't.
 - A duel that's called off has ended, so its spectators' silence starts again. A host who is dropped as idle isn't told that the duel is off.
 - Clocks are looked at ten times a second. A move counts until its turn has been called out of time, and is refused after that.

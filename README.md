@@ -67,6 +67,8 @@ The draft, the choice and each tear are a turn each. A turn has 180 seconds. Onl
 
 Someone who isn't playing or watching a duel with both seats taken is disconnected after 30 minutes of silence, which frees their name and place. That counts from their last line, or from the end of the duel that they were at if that's later. A waiting host is dropped too, which calls off their duel.
 
+Part of a line is just silence. It's kept until the line is ended, and notices still arrive meanwhile. A newcomer has a minute to give their name.
+
 `--turn SECONDS` and `--idle SECONDS` set other lengths, from 1 to 86400.
 
 ## Limits
@@ -79,7 +81,7 @@ Someone who isn't playing or watching a duel with both seats taken is disconnect
 
 The server first decides what to tell someone, as a *notice*, and then puts that into words. The proofs stop at the notice, and start from a command that has already been read. They trust the library that holds the shared state.
 
-They don't cover when the server closes a connection, which is only tested. A closed connection counts as leaving, and so forfeits a game. Even in a game, the server closes one that stalls for a minute, partway through a line or by not reading what it's sent.
+They don't cover when the server closes a connection, which is only tested. A closed connection counts as leaving, and so forfeits a game. Even in a game, the server closes one that goes a minute without reading what it's sent.
 
 **Who should win**
 - A position is called winning exactly when some legal tear leaves the opponent a losing one. That holds for every treaty and position.
@@ -132,7 +134,7 @@ These trust the times that they're given. A move's time is when the server carri
 - That each notice is sent when it's due, that an announcement such as "bob tears 3" names the move that was made, and that no extra notice or choice of refusal carries a hint that was worked out some other way than by chain values.
 - Who may join or watch, the list of duels, who wins a forfeit, that `look`, `tears`, `duels` and `help` answer the one who asked, and that a refused command changes nothing.
 - How the easy and normal computers play, the terms of the computer's treaties, and that its random picks vary and its choice is a real one.
-- When a silence begins, and who is warned of the time and when.
+- When a silence begins, that part of a line counts as silence, and who is warned of the time and when.
 - That clocks and silences are looked at promptly and by the real time, whatever anyone sends or leaves unread, and that the options set their lengths.
 - Races, slow readers, shutdown, and that a lost connection gives up its own name and seat.
 

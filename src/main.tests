@@ -353,12 +353,14 @@ test "a forfeited game is reviewed as far as it went" with scenarios {
   })
 }
 
-test "a line that's never finished ends the connection" with scenarios {
+test "a line that's never finished ends the connection at the idle limit" with scenarios {
   with_server(() => {
     sign_in(["ann"])
     expect send("ann", "hos") == ""
+    wait(29m)
+    expect receive("ann") == ""
     wait(61s)
-    expect receive("ann") == "Sorry: that took too long. Goodbye.\n"
+    expect receive("ann") == idle_too_long
   })
 }
 
@@ -566,13 +568,9 @@ test "however a line is split, it delays no notice and gets one answer" (
       expect receive("cat").starts_with(news)
     }
 
-    // Those notices don't add to the minute that an unfinished line may be silent for.
     if ends_late {
-      wait(36s)
+      wait(2m)
       expect receive("cat") == ""
-      wait(2s)
-      expect receive("cat") == "Sorry: that took too long. Goodbye.\n"
-      return
     }
 
     is_too_long = sizes.sum() + "leave".size > 512
@@ -643,9 +641,9 @@ test "a duel waits one whole turn for a move, whatever else goes on" (
       expect not say(who, line).contains("Sorry")
     }
 
-    // This starts late, so that no one-minute limit ends the wait first. A flood of lines brings
-    // the slow player more than their connection holds, and they leave the last one's replies
-    // unread.
+    // This starts late, so that the minute for not reading can't end the wait first. A flood of
+    // lines brings the slow player more than their connection holds, and they leave the last one's
+    // replies unread.
     slow = moves[played + 1].0
     other = if slow == "ann" { "bob" } else { "ann" }
     wait(130s)

@@ -11,9 +11,11 @@ import ./refusal { Refusal }
 import ./words
 
 const max_line_size = 512
+const time_for_name = 60s
 
 pub const options: listener.Options = listener.Options {
-  read_timeout: 60s,
+  // The listener's limits count from the last byte, so sign_in and the hall keep the time instead.
+  idle_timeout: forever,
   shutdown_timeout: 4s,
   files_per_connection: 0,
   memory_per_connection: 128 << 10,
@@ -49,7 +51,6 @@ pub fn handle_connection(edit connection: listener.Connection) {
 
   visit = sign_in(edit connection) else return
   who = visit.who
-  connection.idle_timeout = forever  // The hall decides who has been idle too long.
   var is_overlong = false
   loop {
     send_notices(edit connection, who)
@@ -120,8 +121,7 @@ fn read_line(edit connection: listener.Connection, who: Name, edit is_overlong: 
     () => shared_state.read(Shared, state => state.has_notices(who)) or is_idle(who),
   ) catch reason {
     if reason is :too_long {
-      // One byte stays, so that the listener still applies its limit on an unfinished line.
-      connection.skip(connection.buffered().find_or_end('\n') - 1)
+      connection.skip(connection.buffered().find_or_end('\n'))
       is_overlong = true
       return none
     }
@@ -202,7 +202,8 @@ fn sign_in(edit connection: listener.Connection) -> Visit? {
   connection.send("Welcome to Paper Doll Treaty. What's your name?\n")
   loop {
     connection.mark_idle()
-    who = name.parse(connection.read_line(max_line_size).utf8_lossy()) else {
+    line = tasks.limit_waits(time_for_name, () => connection.read_line(max_line_size))
+    who = name.parse(line.utf8_lossy()) else {
       connection.send("Sorry: a name is 1 to {name.max_size} letters, digits, - or _. Goodbye.\n")
       return none
     }
