@@ -1,8 +1,5 @@
 # Notes
 
-## Open question
-- Should a player's `moves` show the wins that were given away? Its ticket says that a slip ends as in the review, and makes no exception for players. But "bob tore 1-2, but 3 would have won" tells ann that she should now win, and a line without that ending tells her something too. That breaks rule 3, and SPEC.md's rule on verdicts. So a player's list has every move and faults none, even against the computer. Only a spectator's has the endings, and the players get them in the review.
-
 ## Rules that must always hold
 1. A position is called winning exactly when some legal tear leaves the opponent a losing one.
 2. Dolls never rejoin once separated, and a torn doll never comes back.
@@ -35,7 +32,7 @@
 - `tear first` and `tear second` are refused just when and as `first` and `second` are. With any further word they're refused as a bad tear.
 - `tear 4 5 6` means `tear 4-6`. `tear 4 6` is refused, since it could mean two dolls or three.
 - `tears` and a verdict list tears from left to right. A review suggests the leftmost tear that would have won.
-- `moves` works wherever `tears` does, is otherwise refused in the same words, and answers only the one who asked. It lists the draft, the choice once it's made, and the tears from 1, the computer's too. For a spectator, each that gave away a win ends as in the review, with the same suggestion.
+- `moves` works wherever `tears` does, is otherwise refused in the same words, and answers only the one who asked. It lists the draft, the choice once it's made, and the tears from 1, the computer's too. For a spectator, each that gave away a win ends as in the review, with the same suggestion. A player's list faults nothing, even against the computer.
 - A seated player can't watch any duel, and isn't told who is watching. Once they have an opponent, `duels` is refused too. There's no chat either, since that or a name could carry a verdict.
 - A spectator who hosts, joins, plays the computer or watches something else stops watching. Sitting down drops any verdict, or spectator's list of moves, that hadn't been sent yet.
 - A duel has room for 1,000 spectators. `duels` lists 50, those with a free seat first, and counts the rest.

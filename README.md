@@ -75,6 +75,7 @@ Part of a line is just silence. It's kept until the line is ended, and notices s
 
 - A person is a connection, so a player can watch their own game from a second one.
 - Replies aren't delayed to hide how long they take. A winning verdict takes longer to send, so before a large crowd a reply's timing can hint at it.
+- Someone whose link dies silently holds their name until the time limits free it. For a player, that's until their turn has run out and then for 30 minutes more. They can come back at once under another name.
 - Someone who sends a line within every 30 minutes keeps their place for as long as they like, so clients that do so can still fill the server. One Internet address may hold half of the places, and one on a private network all of them.
 
 ## What's proved
