@@ -1,39 +1,10 @@
 // Runs the built server, for what a simulation can't show: real sockets, sizes and time. It plays
 // the longest game there is, under the widest treaty, before a crowd, and lets both limits run out.
-// It also plays the computer, with real random numbers. The program's path is in PROGRAM, and a
-// free port is in PORT.
-import exec
+// It also plays the computer, with real random numbers.
 import net
-import settings
-import server/listener
+import ./built { Client, with_server }
 
 const crowd_size = 200
-
-unique type Client { socket: net.Conn, connection: listener.Connection }
-
-fn Client.new(port: net.Port, name: Str) -> Client {
-  socket = net.connect("127.0.0.1", port)
-  connection = listener.wrap_outgoing(socket.id(), 60s)
-  var client = Client { socket, connection }
-  _ = client.say(name, "Hello, {name}.")
-  client
-}
-
-// Returns the lines up to and including the first that has `wanted` in it.
-fn Client.read_until(edit self, wanted: Str) -> Text {
-  var text = ""
-  loop {
-    line = @connection.read_line(1 << 16).utf8_lossy()
-    text.add("{line}\n")
-    if line.contains(wanted) { return text }
-  }
-}
-
-fn Client.say(edit self, line: Str, wanted: Str) -> Text {
-  @connection.send("{line}\n")
-  @connection.flush()
-  @read_until(wanted)
-}
 
 // Under the widest treaty the game is Nim, so a chain is worth its size.
 fn chain_sizes(torn: [Int]) -> List<Int> {
@@ -161,10 +132,10 @@ fn play_computer_on_most_dolls(port: net.Port) {
   sizes = List.filled_by(20, i => "{i + 1}").join(" ")
   for level in ["easy", "hard"] {
     _ = ann.say("solo draft {level}{" 20".repeat(9)}", "For example")
-    var seen = ann.play("draft end {sizes} middle {sizes} whole {sizes}")
+    var seen = play(edit ann, "draft end {sizes} middle {sizes} whole {sizes}")
     while not seen.contains("lobby") {
       tears = ann.say("tears", "Legal tears").trim_prefix("Legal tears: ")
-      seen = ann.play("tear {tears.cut(',').0.trim()}")
+      seen = play(edit ann, "tear {tears.cut(',').0.trim()}")
     }
 
     if level == "hard"
@@ -175,11 +146,11 @@ fn play_computer_on_most_dolls(port: net.Port) {
 }
 
 // Makes a move against the computer, and returns all up to the next turn or the end of the duel.
-fn Client.play(edit self, line: Str) -> Text {
-  var text = @say(line, "")
+fn play(edit player: Client, line: Str) -> Text {
+  var text = player.say(line, "")
   while not text.ends_with("Your tear.\n") and not text.ends_with("lobby.\n") {
     if text.contains("Sorry") or text.contains("Verdict") { panic("a player was sent: {text}") }
-    text += @read_until("")
+    text += player.read_until("")
   }
 
   text
@@ -254,7 +225,7 @@ fn outplay_computer(port: net.Port) {
     treaties.add(expert.treaty)
     if expert.is_winning() { firsts += 1 }
 
-    var seen = ann.play(if expert.is_winning() { "first" } else { "second" })
+    var seen = play(edit ann, if expert.is_winning() { "first" } else { "second" })
     while not seen.contains("lobby") {
       if seen.cut_text("computer tears ").1 is some(rest) {
         (first, last) = rest.cut('.').0.cut('-')
@@ -263,7 +234,7 @@ fn outplay_computer(port: net.Port) {
 
       (first, last) = expert.winning_tear()
       expert = expert.after(first, last)
-      seen = ann.play("tear {first}-{last}")
+      seen = play(edit ann, "tear {first}-{last}")
     }
 
     if not seen.contains("ann wins!") or not seen.contains("No turning points") {
@@ -273,19 +244,6 @@ fn outplay_computer(port: net.Port) {
 
   if treaties.size < 100 { panic("there were only {treaties.size} treaties") }
   if not (400 <= firsts <= 600) { panic("going first was right in {firsts} games of 1,000") }
-}
-
-fn with_server<E>(options: Str, session: fn(net.Port) fails E) {
-  program = Env.get("PROGRAM") else panic("PROGRAM isn't set")
-  port = settings.port("PORT") else panic("PORT isn't set")
-  command =
-    exec.any_program(program, "--listen 127.0.0.1:{port} {options}".words().map(word => Text(word)))
-  :started(server) = exec.start(command, exec.Start { output: :pipe, error: :inherit })
-    else panic("the server didn't start")
-  if Exec.stream(server, :output)?.next() is none { panic("the server didn't start") }
-
-  session(port)
-  if exec.stop(server, :term, 10s) is not :exited(0) { panic("the server didn't stop cleanly") }
 }
 
 fn main() {
