@@ -5,12 +5,20 @@ import net
 import settings
 import server/listener
 
-pub unique type Client { socket: net.Conn, pub connection: listener.Connection }
+pub unique type Client { socket: net.Conn, connection: listener.Connection }
 
 pub fn Client.new(port: net.Port, name: Str) -> Client {
+  enter(port, name) else panic("the server has no room for {name}")
+}
+
+// Returns none if the server says that it's full.
+pub fn enter(port: net.Port, name: Str) -> Client? {
   socket = net.connect("127.0.0.1", port)
   connection = listener.wrap_outgoing(socket.id(), 60s)
   var client = Client { socket, connection }
+  first_line = client.read_until("")
+  if first_line == "Sorry: the server is full. Goodbye.\n" { return none }
+  if not first_line.starts_with("Welcome") { panic("a newcomer read: {first_line}") }
   _ = client.say(name, "Hello, {name}.")
   client
 }
@@ -25,9 +33,13 @@ pub fn Client.read_until(edit self, wanted: Str) -> Text {
   }
 }
 
-pub fn Client.say(edit self, line: Str, wanted: Str) -> Text {
-  @connection.send("{line}\n")
+pub fn Client.send(edit self, text: Str) {
+  @connection.send(text)
   @connection.flush()
+}
+
+pub fn Client.say(edit self, line: Str, wanted: Str) -> Text {
+  @send("{line}\n")
   @read_until(wanted)
 }
 

@@ -28,10 +28,7 @@ fn xor(sizes: [Int]) -> Int {
 fn list_longest_game(port: net.Port, edit player: Client, torn: [Int], slips: Int) {
   var crowd = List.filled_by(crowd_size, i => Client(port, "late-{i}"))
   for edit fan in crowd { _ = fan.say("watch ann", "Chain values") }
-  for edit fan in crowd {
-    fan.connection.send("moves\n")
-    fan.connection.flush()
-  }
+  for edit fan in crowd { fan.send("moves\n") }
 
   last = "Move {torn.size}: "
   listed = player.say("moves", last)
