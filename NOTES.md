@@ -16,6 +16,7 @@
 13. That list never faults a move that didn't really give away a win, and what it suggests would have kept the win.
 14. Asking for that list changes nothing in the game or on its clock.
 15. Part of a line never costs me my game or my place sooner than silence would, and gains me no time.
+16. No command, and nobody's arrival, takes much longer because the server has many people or duels. So a flood of `duels` holds up my move about as little as a flood of `look` does.
 
 ## Other rules
 - A name is 1 to 20 letters, digits, `-` or `_`, and is held until its connection ends. Names and commands ignore case. `computer` is always taken.

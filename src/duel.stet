@@ -2,7 +2,7 @@
 import ./board { runs_left_to_right, Tear }
 import ./game { Game, Seat }
 import ./name { Name }
-import ./notice { Guest, Notice, Players, Scene }
+import ./notice { Guest, Listed, Notice, Players, Scene }
 import ./review
 import ./time_limits { Seconds, warning_seconds }
 import ./verdict
@@ -84,7 +84,7 @@ pub spec fn Duel.may_tell(self, notice: Notice) -> Bool {
 // choose, so anyone else's could spell out a verdict.
 pub spec fn Duel.names_only_players(self, notice: Notice) -> Bool {
   match notice {
-    :duels(listed, _) => every duel in listed { duel.host == @host and duel.guest == @guest }
+    :duels(listed, _) => every duel in listed.value { duel.host == @host and duel.guest == @guest }
     :waiting(host, _) | :called_off(host) | :watching(host) => host == @host
     :scene(scene) => @is_between(scene.players)
     :began(players, _) | :played(players, _, _) | :verdict(players, _) | :review(players, _) =>
@@ -101,6 +101,8 @@ pub fn Duel.everyone(self) -> List<Name> {
   if @guest is some(:person(guest)) { names.push(guest) }
   names + @spectators
 }
+
+pub fn Duel.listed(self) -> Listed { Listed { host: @host, guest: @guest } }
 
 // The duel as it stands.
 pub fn Duel.view(self) -> Notice {

@@ -4,17 +4,16 @@ import shared_state { SharedState, Table, Tx, Visitor }
 import tasks
 import ./board { Deal }
 import ./computer { Computer }
+import ./directory { Directory }
 import ./duel { Duel, Turn }
 import ./game { Action, Game, Seat, can_tear, has_last_tear }
 import ./history
 import ./member { Member, Role }
 import ./name { Name }
-import ./notice { Listed, Notice, Players }
+import ./notice { Notice, Players }
 import ./refusal { Refusal }
 import ./review
 import ./time_limits { TimeLimits }
-
-const max_listed = 50
 
 // A player's move is what tells the spectators, so this bounds the time and memory that it takes.
 const max_spectators = 1000
@@ -26,6 +25,7 @@ pub type Hall {
   limits: TimeLimits,
   members: Table<Name, Member> = Table(),
   duels: Table<Name, Duel> = Table(),  // by host
+  directory: Directory = Directory(),  // the same duels, as they're listed
 }
   // A member's role says where they really are. So all that Member promises of someone who's seated
   // is true of every person who plays a duel.
@@ -388,15 +388,10 @@ pub fn Hall.list_duels(edit self, edit tx: Tx, who: Name) fails Refusal {
   @tell(edit tx, who, @listing())
 }
 
-// Duels with a free seat come first.
 fn Hall.listing(self) -> Notice {
   claim result is :duels(_, _)
 
-  var all = List<Listed>()
-  @duels.each((_, duel) => all.push(Listed { host: duel.host, guest: duel.guest }))
-  all.sort_by(duel => (duel.guest is not none, duel.host[..]))
-  listed = all.first_items(max_listed)
-  :duels(listed, all.size - listed.size)
+  :duels(@directory.listed, @duels.size() - @directory.listed.size)
 }
 
 pub fn Hall.host(edit self, edit tx: Tx, who: Name, deal: Deal, now: MonotonicTime) fails Refusal {
@@ -409,6 +404,7 @@ pub fn Hall.host(edit self, edit tx: Tx, who: Name, deal: Deal, now: MonotonicTi
   @get_up(edit tx, who, now)
   @members.at_to_edit(who).move_to(:seated(who))
   @duels.put(who, Duel { host: who, game: Game(deal) })
+  @directory.add(@duels.at(who).listed())
   @show_change(edit tx, who, now)
 }
 
@@ -435,6 +431,7 @@ pub fn Hall.solo(
   duel = Duel { host: who, guest: :computer(opponent), game: Game(deal), turn: Turn { began: now } }
   players = duel.players() else panic("both seats are taken")
   @duels.put(who, duel)
+  @directory.add(@duels.at(who).listed())
   @announce(edit tx, who, :began(players, @limits.turn))
   @announce(edit tx, who, :computer_level(opponent.level))
   @show_change(edit tx, who, now)
@@ -450,8 +447,10 @@ pub fn Hall.join(edit self, edit tx: Tx, who: Name, host: Name, now: MonotonicTi
   if @duels.at(@duel_played_by(host)).guest is not none { fail Refusal.seats_taken }
   @get_up(edit tx, who, now)
   @members.at_to_edit(who).move_to(:seated(host))
+  @directory.remove(@duels.at(host).listed())
   @duels.at_to_edit(host).guest = :person(who)
   @duels.at_to_edit(host).turn = Turn { began: now }
+  @directory.add(@duels.at(host).listed())
   @announce(edit tx, host, :began(Players { drafter: host, chooser: who }, @limits.turn))
   @show_change(edit tx, host, now)
 }
@@ -743,6 +742,7 @@ fn Hall.close(edit self, edit tx: Tx, host: Name, now: MonotonicTime) {
   }
 
   names = @duels.at(host).everyone()
+  @directory.remove(@duels.at(host).listed())
   @duels.remove(host)
   for at, who in names {
     invariant every other: Name {

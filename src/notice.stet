@@ -35,7 +35,7 @@ pub type Notice =
   | greeting
   | help
   | refused(Refusal)
-  | duels(listed: List<Listed>, unlisted: Int)
+  | duels(listed: Frozen<List<Listed>>, unlisted: Int)
   | waiting(host: Name, board: Board)
   | began(players: Players, turn: Seconds)
   | computer_level(Level)

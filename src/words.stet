@@ -50,7 +50,7 @@ pub fn of(notice: Notice, reader: Name) -> Text {
     :greeting => "Hello, {reader}. Type help for the rules and the commands.\n"
     :help => "{help}\n"
     :refused(refusal) => "Sorry: {reason(refusal)}\n"
-    :duels(listed, unlisted) => duels(listed, unlisted)
+    :duels(listed, unlisted) => duels(listed.value, unlisted)
     :waiting(host, board) => "\n{picture.draw(board)}\nWaiting for someone to type: join {host}\n"
     :began(players, turn) => "{players.chooser} sits down against {players.drafter}.\n"
       + "Each turn has {turn} {if turn == 1 { "second" } else { "seconds" }}.\n"
@@ -108,12 +108,13 @@ fn duels(listed: [Listed], unlisted: Int) -> Text {
 
   var text = "Duels:\n"
   for duel in listed {
-    text.add(match duel.guest {
-      none => "  {duel.host} is waiting for an opponent: join {duel.host}\n"
-      some(:person(guest)) => "  {duel.host} is playing {guest}: watch {duel.host}\n"
-      some(:computer(opponent)) =>
+    match duel.guest {
+      none => text.add("  {duel.host} is waiting for an opponent: join {duel.host}\n")
+      some(:person(guest)) => text.add("  {duel.host} is playing {guest}: watch {duel.host}\n")
+      some(:computer(opponent)) => text.add(
         "  {duel.host} is playing {name.computer} ({opponent.level.name}): watch {duel.host}\n"
-    })
+      )
+    }
   }
 
   if unlisted > 0 { text.add("  and {unlisted} more\n") }
