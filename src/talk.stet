@@ -44,6 +44,9 @@ pub fn handle_connection(edit connection: listener.Connection) {
     any sign_in returned some(granted) { idler == granted.who }
   }
 
+  // Only a command takes anyone to another duel, so nobody falls more than one duel behind.
+  claim before carry_out(who: sender) { last Hall.has_notices(who: sender) returned false }
+
   // Nobody who asks to go is left with notices that their last command brought.
   claim if succeeds {
     after carry_out returned _ { send_notices returned _ }

@@ -244,3 +244,49 @@ test "a spectator's list of moves is dropped if they sit down before it's sent"
   expect notices.any(notice => words.of(notice.value, "cat").contains("would have won"))
     == (line == "leave")
 }
+
+// Has ann and bob play the largest deal, a doll at a time, before cat, who reads nothing.
+fn play_before_a_stalled_spectator(draft: Str, dolls: [Int]) {
+  with Shared = hall.new(usual_limits) {
+    for who in people { enter(who) }
+    expect obeys("ann", "host{" 20".repeat(9)}") and obeys("bob", "join ann")
+    expect obeys("cat", "watch ann") and obeys("ann", draft) and obeys("bob", "first")
+    for at, doll in dolls {
+      player: Name = if at % 2 == 0 { "bob" } else { "ann" }
+      expect obeys(player, "tear {doll}")
+      _ = shared_state.change(Shared, (state, _) => state.take_notices(player))
+    }
+  }
+}
+
+// Tearing from an end leaves the most tears for a verdict, and the even dolls leave the most
+// chains.
+type Order = from_an_end | evens_first | shuffled
+
+test "a game, and all its notices, fit in one place with room to send them" (
+  seed: u64,
+  order: Order,
+  has_even_sizes: Bool,
+) {
+  var rng = random.new(seed), draft = "draft end 1 middle 1"
+  percent = 25 * rng.below(5)
+  for place in ["end", "middle", "whole"] {
+    for size in 1..=20 {
+      if (has_even_sizes or size % 2 == 1) and rng.below(100) < percent {
+        draft.add(" {place} {size}")
+      }
+    }
+  }
+
+  var dolls = List.filled_by(180, at => at + 1)
+  match order {
+    :from_an_end => {}
+    :evens_first => dolls.sort_by(doll => doll % 2)
+    :shuffled => rng.shuffle(edit dolls)
+  }
+
+  tasks.isolated(
+    limits: tasks.Limits { memory: options.memory_per_connection / 4 * 3 },
+    () => play_before_a_stalled_spectator(draft, dolls),
+  )
+}

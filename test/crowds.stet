@@ -185,6 +185,52 @@ fn stall_at_one_game(port: net.Port) {
   expect_whole_games(edit stalled)
 }
 
+const odd_sizes = List.filled_by(10, i => "{2 * i + 1}").join(" ")
+const all_sizes = List.filled_by(20, i => "{i + 1}").join(" ")
+const widest_treaty = "end {all_sizes} middle {all_sizes} whole {all_sizes}"
+
+// These have the largest boards and treaties, and the longest verdicts that we know of. With only
+// odd sizes, every tear wins if any does.
+const heaviest_games: List<Plan> = [
+  Plan { ..long_game, treaty: widest_treaty },
+  Plan {
+    treaty: "end {odd_sizes} middle {odd_sizes} whole {odd_sizes}",
+    dolls: List.filled_by(180, at => at + 1),
+  },
+]
+
+// However many places there are, each is taken by someone who stalls at a game of their own.
+fn stall_in_every_place(port: net.Port, plan: Plan) {
+  var x = enter_pair(port, "x") else panic("there's no room for x")
+  var stalled = List<Client>()
+  loop {
+    x.sit_down()
+    stalled.push(stall(port, "fan-{stalled.size}", "x") else break)
+    x.play(plan)
+  }
+
+  x.play(plan)
+  expect_whole_games(edit stalled)
+}
+
+// Everyone plays a long game against the computer, and they all get near the end together.
+fn play_computer_in_every_place(port: net.Port) {
+  var players = List<Client>()
+  while enter(port, "solo-{players.size}") is some(player) { players.push(player) }
+
+  for edit player in players {
+    _ = player.say("solo draft easy{" 20".repeat(9)}\ndraft end 1 middle 1", "Your tear.")
+  }
+
+  for turn in 0..90 {
+    for edit player in players {
+      tears =
+        player.say("tears", "Legal tears").trim_prefix("Legal tears: ").trim().split(',').list()
+      _ = player.say("tear {tears[tears.size / 2]}", if turn < 89 { "Your tear." } else { "lobby" })
+    }
+  }
+}
+
 // Someone who has been welcomed has their minute, however many come after them.
 fn crowd_out_a_newcomer(port: net.Port) {
   var eve = connect(port) else panic("there's no room for eve"), hosts = List<Client>()
@@ -201,5 +247,7 @@ fn main() {
   }
 
   with_memory("64M", stall_at_one_game)
+  for plan in heaviest_games { with_memory("64M", port => stall_in_every_place(port, plan)) }
+  with_memory("64M", play_computer_in_every_place)
   with_memory("64M", crowd_out_a_newcomer)
 }
