@@ -17,11 +17,13 @@
 14. Asking for that list changes nothing in the game or on its clock.
 15. Part of a line never costs me my game or my place sooner than silence would, and gains me no time.
 16. No command, and nobody's arrival, takes much longer because the server has many people or duels. So a flood of `duels` holds up my move about as little as a flood of `look` does.
+17. If I read what I'm sent, nothing that other people send or leave unread gets me cut off. A server that has no room tells a newcomer so, and has room for whatever those already in may do.
 
 ## Other rules
 - A name is 1 to 20 letters, digits, `-` or `_`, and is held until its connection ends. Names and commands ignore case. `computer` is always taken.
 - A first line that isn't a name closes the connection, as soon as it ends or passes 512 bytes. So does a minute without a whole line, whatever `--idle` is, counted from each time that the name is asked for. After that, a mistyped command or a line over 512 bytes is just refused.
 - Even in a game, someone is dropped after a minute of not reading what they're sent. An idle person whose replies are backed up is dropped once they've read them, or by that minute.
+- Someone's command is carried out only after all that was waiting for them has been sent. So no verdict, or spectator's list of moves, follows them to a seat.
 - Any whole line ends an idle silence, even one that's blank or refused. Part of a line doesn't.
 - A duel that's called off has ended, so its spectators' silence starts again. A host who is dropped as idle isn't told that the duel is off.
 - Clocks are looked at ten times a second. A move counts until its turn has been called out of time, and is refused after that.
@@ -35,7 +37,7 @@
 - `tears` and a verdict list tears from left to right. A review suggests the leftmost tear that would have won.
 - `moves` works wherever `tears` does, is otherwise refused in the same words, and answers only the one who asked. It lists the draft, the choice once it's made, and the tears from 1, the computer's too. For a spectator, each that gave away a win ends as in the review, with the same suggestion. A player's list faults nothing, even against the computer.
 - A seated player can't watch any duel, and isn't told who is watching. Once they have an opponent, `duels` is refused too. There's no chat either, since that or a name could carry a verdict.
-- A spectator who hosts, joins, plays the computer or watches something else stops watching. Sitting down drops any verdict, or spectator's list of moves, that hadn't been sent yet.
+- A spectator who hosts, joins, plays the computer or watches something else stops watching.
 - A duel has room for 1,000 spectators. `duels` lists 50, those with a free seat first, and counts the rest.
 - When a game ends, its players and spectators get the review once and go back to the lobby. A forfeited game is reviewed too, if the starter had been chosen. A player who quits gets the review before the goodbye.
 - `solo [draft] [LEVEL] [SIZES]` starts a full duel against the computer, which goes by the person's name. Any other form of it, even one with only a bad size, is refused with an example of `solo`.

@@ -71,6 +71,20 @@ Part of a line is just silence. It's kept until the line is ended, and notices s
 
 `--turn SECONDS` and `--idle SECONDS` set other lengths, from 1 to 86400.
 
+## Places
+
+Each connection takes a place, from its welcome on. When none is free, a newcomer reads "Sorry: the server is full. Goodbye.", and nobody is thrown out for them.
+
+There's one place for each 2 MB of memory. A place is allowed 1 MB, which is room for a whole game and all that's said of it, and the other half of the memory is kept spare. The memory is `STET_MEMORY` if that's set, and otherwise the container's or the machine's.
+
+| `STET_MEMORY` | Places |
+|-|-|
+| `64M` | 32 |
+| `256M` | 128 |
+| `2G` | 1,024 |
+
+There are never more places than three quarters of the limit on open files. A full server keeps a few more, about one in 64, for addresses that have none. What the system buffers for sockets isn't counted, so in a container, set `STET_MEMORY` to two thirds of its limit or less.
+
 ## Limits
 
 - A person is a connection, so a player can watch their own game from a second one.

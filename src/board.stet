@@ -4,7 +4,8 @@ import ./treaty { Length, Treaty, max_chain_size }
 pub const max_chains = 9  // This is at the start. Tears make more.
 pub const max_dolls = max_chains * max_chain_size
 
-pub type Doll = Int where 1 <= it <= max_dolls
+// This is a byte, since a stalled spectator's boards and verdicts may hold 100,000 of them.
+pub type Doll = u8 where 1 <= it <= max_dolls
 
 // The dolls from `first` to `last`, holding hands.
 pub data Chain { first: Doll, last: Doll } where first <= last < first + max_chain_size
@@ -91,7 +92,7 @@ pub fn Board.new(deal: Deal) -> Board {
 
   var chains = List<Chain>(), dealt = 0
   for size in deal {
-    chains.push(Chain { first: dealt + 1, last: dealt + size })
+    chains.push(Chain { first: u8(dealt + 1), last: u8(dealt + size) })
     dealt += size
   }
 

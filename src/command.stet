@@ -102,5 +102,5 @@ fn parse_tear(words: [Str]) -> Tear? {
     if try parse_doll(doll) != start + at { return none }
   }
 
-  Tear { first: start, last: start + words.size - 1 }
+  Tear { first: start, last: u8(start + words.size - 1) }
 }

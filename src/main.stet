@@ -31,7 +31,12 @@ claim never uses review.of except [hall.Hall.announce_review]
 
 // Nor can a command find it out by reading a spectator's outbox.
 claim never uses member.Member.take_outbox except [talk.send_notices]
-claim never uses member.Member.has_notices except [talk.read_line, talk.dismiss_if_idle]
+
+claim never uses member.Member.has_notices except [
+  talk.read_line,
+  talk.send_notices,
+  talk.dismiss_if_idle,
+]
 
 // Only a command, the end of a connection or a time limit moves anyone, and only a command plays.
 claim never uses hall.Hall.play except [talk.carry_out]

@@ -5,8 +5,8 @@ import ./notice { Notice }
 // A duel goes by the name of its host, who started it.
 pub type Role = in_lobby | seated(host: Name) | watching(host: Name)
 
-// The outbox is emptied before each of the member's commands is read, and only their own duel adds
-// to it, so it never holds more than one duel's notices.
+// The outbox is emptied before each of the member's commands is carried out, and only their own
+// duel adds to it, so it never holds more than one duel's notices.
 pub type Member {
   pub readonly role: Role = :in_lobby,
   pub quiet_since: MonotonicTime,     // their last line, or the end of their last duel

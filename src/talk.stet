@@ -12,13 +12,16 @@ import ./words
 
 const max_line_size = 512
 const time_for_name = 60s
+const batch_size = 16 << 10
 
 pub const options: listener.Options = listener.Options {
   // The listener's limits count from the last byte, so sign_in and the hall keep the time instead.
   idle_timeout: forever,
   shutdown_timeout: 4s,
   files_per_connection: 0,
-  memory_per_connection: 128 << 10,
+  // A place may hold a whole game, all of its notices, and buffers for what's read and sent.
+  memory_per_connection: 1 << 20,
+  evict_when_full: :never,
   limits: tasks.Limits { cpu: :per_slice(10s), memory: 64 << 20 },
 }
 
@@ -67,6 +70,7 @@ pub fn handle_connection(edit connection: listener.Connection) {
     }
 
     shared_state.change(Shared, (state, _) => state.note_line(who, Clock.monotonic()))
+    send_notices(edit connection, who)  // A whole game may have gone by during a long send.
     {
       if replace(edit is_overlong, false) { fail Refusal.line_too_long }
       order = command.parse(line.utf8_lossy()) else continue
@@ -107,11 +111,21 @@ fn dismiss_if_idle(edit connection: listener.Connection, who: Name) -> Bool {
   )
 }
 
+// A game's words take more memory than its notices, so only a batch of them is made at a time.
 fn send_notices(edit connection: listener.Connection, who: Name) {
+  claim before Hall.has_notices(who: owner) { owner == who }
   claim before Hall.take_notices(who: owner) { owner == who }
+  claim if succeeds { last Hall.has_notices(who: who) returned false }
 
-  notices = shared_state.change(Shared, (state, _) => state.take_notices(who))
-  connection.send(notices.map(notice => words.of(notice.value, who)).join(""))
+  while shared_state.read(Shared, state => state.has_notices(who)) {
+    var batch = ""
+    for notice in shared_state.change(Shared, (state, _) => state.take_notices(who)) {
+      if batch.size >= batch_size { connection.send(replace(edit batch, "")) }
+      batch.add(words.of(notice.value, who))
+    }
+
+    connection.send(batch)
+  }
 }
 
 // Returns none as soon as there are notices to send, or the member has been idle too long. An

@@ -112,10 +112,13 @@ proof fn some_tear_leaves(values: Values, chain: Chain, lower: u8) {
   prove every left in 0..size {
     every right in 0..size - left {
       if values.treaty.permits(left, size - left - right, right) {
-        chain.permits(values.treaty, Tear { first: chain.first + left, last: chain.last - right })
+        chain.permits(values.treaty, Tear {
+          first: u8(chain.first + left),
+          last: u8(chain.last - right),
+        })
           and pieces_value(values, chain, Tear {
-            first: chain.first + left,
-            last: chain.last - right,
+            first: u8(chain.first + left),
+            last: u8(chain.last - right),
           }) == values.by_size[left] ^ values.by_size[right]
       }
     }
