@@ -1,10 +1,8 @@
-// Sets hostile crowds on the built server, since a simulation has no time or memory to run out of.
-// Those who read what they're sent, and move in time, have to play on.
+// What the scripts that set a crowd on the server have in common.
 import net
-import tasks
-import ./built { Client, connect, connect_with_small_buffer, enter, with_memory, with_server }
+import ./built { Client, enter }
 
-fn play_opening(edit ann: Client, edit bob: Client) {
+pub fn play_opening(edit ann: Client, edit bob: Client) {
   _ = ann.say("host 5 4", "join ann")
   _ = bob.say("join ann", "is drafting")
   _ = ann.say("draft end 2 middle 1", "is choosing")
@@ -12,7 +10,7 @@ fn play_opening(edit ann: Client, edit bob: Client) {
   _ = ann.read_until("It's bob's tear.")
 }
 
-fn expect_prompt_tear(edit ann: Client, edit bob: Client) {
+pub fn expect_prompt_tear(edit ann: Client, edit bob: Client) {
   start = Clock.monotonic()
   for seen in [bob.say("tear 3", ""), ann.read_until("")] {
     if seen != "bob tears 3.\n" { panic("bob's tear brought: {seen}") }
@@ -23,231 +21,10 @@ fn expect_prompt_tear(edit ann: Client, edit bob: Client) {
 }
 
 // Has newcomers host a duel each, until there are this many or the server is full.
-fn add_hosts(port: net.Port, edit hosts: List<Client>, wanted: Int) {
+pub fn add_hosts(port: net.Port, edit hosts: List<Client>, wanted: Int) {
   while hosts.size < wanted {
     var host = enter(port, "host-{hosts.size}") else return
     _ = host.say("host", "Waiting for someone")
     hosts.push(host)
   }
-}
-
-// The shortest of several tries leaves out whatever else the machine was doing.
-fn best_time<E>(work: fn() fails E) -> Duration {
-  var best: Duration = forever
-  for _ in 0..10 {
-    start = Clock.monotonic()
-    work()
-    best = min(best, Clock.monotonic() - start)
-  }
-
-  best
-}
-
-// Each of these can be typed in the lobby, and leaves its typist there.
-const errands: List<Text> = [
-  "help\n",
-  "duels\n",
-  "host\nlook\nleave\n",
-  "host\nduels\nleave\nduels\n",
-  "solo 5 4\nfirst\ntears\nmoves\nleave\n",
-  "solo draft hard 3\ndraft end 1 2\ntear 1\n",
-  "watch host-1\nlook\njoin nobody\nleave\n",
-]
-
-// Times all that someone can do, from connecting to quitting.
-fn time_everything(port: net.Port, edit ann: Client) -> List<(Text, Duration)> {
-  var times = List<(Text, Duration)>()
-  for lines in errands {
-    time = best_time(() => { _ = ann.say("{lines.repeat(50)}dance", "isn't a command") })
-    times.push((lines, time))
-  }
-
-  visit = best_time(() => {
-    _ = ann.say("host", "Waiting for someone")
-    var guest = Client(port, "guest")
-    _ = guest.say("join ann\nquit", "Goodbye.")
-    _ = ann.read_until("lobby")
-  })
-
-  times + [("a guest's visit", visit)]
-}
-
-// If a line's cost grew with the crowd, a flood of that line would make a player lose on time.
-fn flood(port: net.Port) {
-  var ann = Client(port, "ann"), bob = Client(port, "bob"), hosts = List<Client>()
-  add_hosts(port, edit hosts, 60)
-  among_few = time_everything(port, edit ann)
-
-  add_hosts(port, edit hosts, 14_000)
-  hosts.truncate(hosts.size - 10)  // This leaves room for the guests.
-  for at, (what, time) in time_everything(port, edit ann) {
-    before = among_few[at].1
-    if time > before * 4 + 500us { panic("a crowd took {what} from {before} to {time}") }
-  }
-
-  add_hosts(port, edit hosts, 14_000)
-  play_opening(edit ann, edit bob)
-  for edit host in hosts { host.send("duels\n".repeat(100)) }
-  expect_prompt_tear(edit ann, edit bob)
-}
-
-// A treaty for nine chains of 20, and the order in which their dolls are torn, one at a time.
-data Plan { treaty: Text, dolls: List<Int> }
-
-// Tearing the even dolls first leaves as many chains as there can be.
-const long_game = Plan {
-  treaty: "end 1 middle 1",
-  dolls: List.filled_by(180, at => if at < 90 { 2 * at + 2 } else { 2 * (at - 90) + 1 }),
-}
-
-type Pair { name: Text, host: Client, guest: Client }
-
-fn enter_pair(port: net.Port, name: Str) -> Pair? {
-  Pair { name, host: try enter(port, name), guest: try enter(port, "{name}-guest") }
-}
-
-fn Pair.sit_down(edit self) {
-  _ = @host.say("host{" 20".repeat(9)}", "Waiting for someone")
-  _ = @guest.say("join {@name}", "is drafting")
-}
-
-fn Pair.begin(edit self, treaty: Str) {
-  _ = @host.say("draft {treaty}", "is choosing")
-  _ = @guest.say("first", "Your tear.")
-}
-
-fn Pair.tear(edit self, dolls: [Int]) {
-  for at, doll in dolls {
-    edit player = if at % 2 == 0 { @guest } else { @host }
-    _ = player.say("tear {doll}", "tears {doll}.")
-  }
-}
-
-fn Pair.play(edit self, plan: Plan) {
-  @begin(plan.treaty)
-  @tear(plan.dolls)
-  _ = @host.read_until("lobby")
-  _ = @guest.read_until("lobby")
-}
-
-// Has a newcomer watch a duel, ask for far more than their connection holds, and read no more.
-fn stall(port: net.Port, name: Str, host: Str) -> Client? {
-  var client = try connect_with_small_buffer(port)
-  client.give_name(name)
-  _ = client.say("watch {host}", "is drafting")
-  client.send("help\n".repeat(4000))
-  client
-}
-
-// Those who stalled all begin to read at once.
-fn expect_whole_games(edit stalled: List<Client>) {
-  tasks.each(edit stalled, (_, client) => {
-    seen = client.read_until("You're back in the lobby.")
-    tears = seen.lines().count(line => line.words().get(1) == "tears" and line.ends_with("."))
-    if tears != 180 or not seen.contains("urning points") {
-      panic("a spectator read {tears} tears, or no review")
-    }
-  })
-}
-
-fn stall_at_many_games(port: net.Port, pair_count: Int) {
-  var ann = Client(port, "ann"), bob = Client(port, "bob")
-  play_opening(edit ann, edit bob)
-  var x = enter_pair(port, "x") else panic("there's no room for x")
-  var pairs = List<Pair>(), stalled = List<Client>()
-  for i in 0..pair_count {
-    var pair = enter_pair(port, "pair-{i}") else continue
-    pair.sit_down()
-    pair.begin(long_game.treaty)
-    pairs.push(pair)
-  }
-
-  for i in 0..440 {
-    x.sit_down()
-    if stall(port, "fan-{i}", "x") is some(fan) { stalled.push(fan) }
-    x.play(long_game)
-  }
-
-  if 4 + 2 * pairs.size + stalled.size < 100 { panic("there are fewer than 100 places") }
-  for edit pair in pairs { pair.tear(long_game.dolls[..179]) }
-  expect_prompt_tear(edit ann, edit bob)
-}
-
-fn stall_at_one_game(port: net.Port) {
-  var x = enter_pair(port, "x") else panic("there's no room for x")
-  x.sit_down()
-  var stalled = List<Client>()
-  for i in 0..240 {
-    if stall(port, "fan-{i}", "x") is some(fan) { stalled.push(fan) }
-  }
-
-  x.play(long_game)
-  expect_whole_games(edit stalled)
-}
-
-const odd_sizes = List.filled_by(10, i => "{2 * i + 1}").join(" ")
-const all_sizes = List.filled_by(20, i => "{i + 1}").join(" ")
-const widest_treaty = "end {all_sizes} middle {all_sizes} whole {all_sizes}"
-
-// These have the largest boards and treaties, and the longest verdicts that we know of. With only
-// odd sizes, every tear wins if any does.
-const heaviest_games: List<Plan> = [
-  Plan { ..long_game, treaty: widest_treaty },
-  Plan {
-    treaty: "end {odd_sizes} middle {odd_sizes} whole {odd_sizes}",
-    dolls: List.filled_by(180, at => at + 1),
-  },
-]
-
-// However many places there are, each is taken by someone who stalls at a game of their own.
-fn stall_in_every_place(port: net.Port, plan: Plan) {
-  var x = enter_pair(port, "x") else panic("there's no room for x")
-  var stalled = List<Client>()
-  loop {
-    x.sit_down()
-    stalled.push(stall(port, "fan-{stalled.size}", "x") else break)
-    x.play(plan)
-  }
-
-  x.play(plan)
-  expect_whole_games(edit stalled)
-}
-
-// Everyone plays a long game against the computer, and they all get near the end together.
-fn play_computer_in_every_place(port: net.Port) {
-  var players = List<Client>()
-  while enter(port, "solo-{players.size}") is some(player) { players.push(player) }
-
-  for edit player in players {
-    _ = player.say("solo draft easy{" 20".repeat(9)}\ndraft end 1 middle 1", "Your tear.")
-  }
-
-  for turn in 0..90 {
-    for edit player in players {
-      tears =
-        player.say("tears", "Legal tears").trim_prefix("Legal tears: ").trim().split(',').list()
-      _ = player.say("tear {tears[tears.size / 2]}", if turn < 89 { "Your tear." } else { "lobby" })
-    }
-  }
-}
-
-// Someone who has been welcomed has their minute, however many come after them.
-fn crowd_out_a_newcomer(port: net.Port) {
-  var eve = connect(port) else panic("there's no room for eve"), hosts = List<Client>()
-  add_hosts(port, edit hosts, 1000)
-  _ = tasks.sleep(5.5s)
-  if connect(port) is not none { panic("a full server let someone in") }
-  eve.give_name("eve")
-}
-
-fn main() {
-  with_server("--turn 10", flood)
-  for pair_count in [150, 10] {
-    with_memory("256M", port => stall_at_many_games(port, pair_count))
-  }
-
-  with_memory("64M", stall_at_one_game)
-  for plan in heaviest_games { with_memory("64M", port => stall_in_every_place(port, plan)) }
-  with_memory("64M", play_computer_in_every_place)
-  with_memory("64M", crowd_out_a_newcomer)
 }
