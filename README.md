@@ -89,6 +89,7 @@ There are never more places than three quarters of the limit on open files. A fu
 
 - A person is a connection, so a player can watch their own game from a second one.
 - Replies aren't delayed to hide how long they take. A winning verdict takes longer to send, so before a large crowd a reply's timing can hint at it.
+- A flood still holds up everyone's moves. With 12,000 clients, a tear waited about a second behind `duels`, and up to 6 behind commands that work on the largest games. So keep `--turn` well above that on a large server.
 - Someone whose link dies silently holds their name until the time limits free it. For a player, that's until their turn has run out and then for 30 minutes more. They can come back at once under another name.
 - Someone who sends a line within every 30 minutes keeps their place for as long as they like, so clients that do so can still fill the server. One Internet address may hold half of the places, and one on a private network all of them.
 
@@ -123,7 +124,7 @@ They don't cover when the server closes a connection, which is only tested. A cl
 
 **Taking turns**
 - A connection hosts, plays the computer, joins, watches, plays, leaves and collects notices only under the name that it was granted, and nobody else is granted that name while it's held.
-- A connection picks up all the notices that are waiting for its own name, and nobody else's. It does so once more after `quit`.
+- A connection picks up all the notices that are waiting for its own name, and nobody else's. It does so once more after `quit`. Its command is carried out only if, at the last look, none was left.
 - A draft, a choice or a tear is accepted exactly when its sender has the seat whose turn it is, and the rules allow it. The seat that was chosen tears first, and then they alternate.
 - Only a player's own move or departure, the computer's answer to a move, or the clock, changes or ends their game.
 - Unless someone forfeits, a game goes on for just as long as a tear can be made, and the last tear wins it. The duel closes after that tear, or when a player leaves or runs out of time.
@@ -151,9 +152,12 @@ These trust the times that they're given. A move's time is when the server carri
 - How the easy and normal computers play, the terms of the computer's treaties, and that its random picks vary and its choice is a real one.
 - When a silence begins, that part of a line counts as silence, and who is warned of the time and when.
 - That clocks and silences are looked at promptly and by the real time, whatever anyone sends or leaves unread, and that the options set their lengths.
+- That every place has room for what's done in it, and that a crowd makes no command much slower.
 - Races, slow readers, shutdown, and that a lost connection gives up its own name and seat.
 
 For the first four of these points, a random crowd types into both the server and a plain version of it that searches every game, and every word that they read has to match, during a shutdown too, and as time passes. Those games have at most 11 dolls. Some are against the computer, and the plain version checks that each of its moves is one that its level allows. A script plays the largest game through the built server, before 200 spectators, and checks its chain values and how many slips its review has. Just before the end, 200 more come and all ask for its moves at once. It also lets both time limits run out on the real clock, plays the computer on the largest chains, and beats the hard one 1,000 times with perfect play. Chain values are also compared with the published ones for Kayles, Dawson's Kayles and Nim.
+
+Another script fills the built server at `64M` and `256M` with spectators who stall at the heaviest games that we know of, and with games against the computer. A third times each command among 60 duels and among as many as fit, up to 14,000, and then has a player tear during a flood of `duels`.
 
 ## What's checked at run time
 
