@@ -81,7 +81,7 @@ test "a member may be silent for longer than a stranger" with scenarios {
     sign_in(["ann"])
     _ = receive("stranger")
     wait(29m)
-    expect receive("stranger") == "Sorry: that took too long. Goodbye.\n"
+    expect receive("stranger") == took_too_long
     expect say("ann", "quit") == "Goodbye.\n"
   })
 }
@@ -388,7 +388,7 @@ test "a verdict and a review say which way the choice should go" with scenarios 
 const no_hurry = "--turn 86400 --idle 86400"
 
 // Has a crowd do anything, and checks every word that they read. Returns the hall that they made.
-fn run_crowd(edit rng: Rng, steps: Int) -> PlainHall {
+fn compare_connections(edit rng: Rng, steps: Int) -> PlainHall {
   var plain = PlainHall(86_400, 86_400)
   for who in people {
     sign_in([who])
@@ -422,7 +422,7 @@ fn run_crowd(edit rng: Rng, steps: Int) -> PlainHall {
 test "each connection is sent just what a plain hall would send it" (seed: u64) with scenarios {
   with_options(no_hurry, () => {
     var rng = random.new(seed)
-    _ = run_crowd(edit rng, 80)
+    _ = compare_connections(edit rng, 80)
   })
 }
 
@@ -469,7 +469,7 @@ test "a shutdown that lets one player go first isn't a forfeit" with scenarios {
 test "a shutdown adds only its goodbye to what a plain hall would send" (seed: u64) with scenarios {
   with_options(no_hurry, () => {
     var rng = random.new(seed)
-    crowd = run_crowd(edit rng, 20)
+    crowd = compare_connections(edit rng, 20)
     var typing = people
     rng.shuffle(edit typing)
     for who in typing { expect send(who, " ") == "" }
@@ -510,7 +510,7 @@ test "those who are idle in a shutdown are sent what a plain hall would send" (s
     with scenarios {
   with_options(no_hurry, () => {
     var rng = random.new(seed)
-    var plain = run_crowd(edit rng, 20)
+    var plain = compare_connections(edit rng, 20)
     mover = people[rng.below(people.size)]
     line = plain.make_up_line(edit rng, mover)
     reply = shut_down(() => say(mover, line))
@@ -580,14 +580,17 @@ test "however a line is split, it delays no notice and gets one answer" (
   })
 }
 
-// Seats ann and bob before cat, has them draft and choose, and reads all that they've been sent.
-fn play_opening() {
-  seat_players("5 4")
+// Seats ann and bob at the chains 5 and 4, has ann draft, and has these lines typed. cat then comes
+// to watch, and nobody has anything left to read.
+fn play_opening(lines: [(Str, Str)] = [("bob", "first")]) {
   sign_in(["cat"])
+  seat_players("5 4")
+  for (who, line) in [("ann", "draft end 2 middle 1")] + lines {
+    expect not say(who, line).contains("Sorry")
+    _ = receive(if who == "ann" { "bob" } else { "ann" })
+  }
+
   _ = say("cat", "watch ann")
-  _ = say("ann", "draft end 2 middle 1")
-  _ = say("bob", "first")
-  for who in ["ann", "cat"] { _ = receive(who) }
 }
 
 test "a losing player can't win by never moving" with scenarios {
@@ -809,36 +812,45 @@ test "a forgotten connection gives up its name and its place" with scenarios {
   with_server(() => {
     sign_in(["dan"])
     wait(31m)
-    reply = write_bytes("dan", "", 1s)
-    expect reply.bytes() == idle_too_long and reply.is_closed()
+    expect is_dropped_as_idle("dan")
     expect say("newcomer", "dan").contains("Hello, dan.")
   })
 }
 
-// Where dan is. bob's duel has no second player, and ann's has.
-table Spot        | line: Str   | is_at_a_game: Bool {
-  lobby           | "duels"     | false
-  hosting         | "host 3"    | false
-  watching_a_host | "watch bob" | false
-  playing         | "join bob"  | true
-  watching_a_game | "watch ann" | true
+// Where dan can be after `set_up_spots`, and all that he types to get there.
+table Spot        | text: Str             | is_at_a_game: Bool {
+  nameless        | ""                    | false
+  refused_a_name  | "bob\n"               | false
+  lobby           | "dan\n"               | false
+  hosting         | "dan\nhost 3\n"       | false
+  watching_a_host | "dan\nwatch bob\n"    | false
+  watching_a_game | "dan\nwatch ann\n"    | true
+  waiting_to_move | "dan\njoin bob\n"     | true
+  about_to_move   | "dan\nsolo draft 3\n" | true
 }
+
+// Starts two duels. ann's has a second player, and bob's has none.
+fn set_up_spots() {
+  sign_in(["ann", "bob", "cat"])
+  for (who, line) in [("ann", "host 3"), ("cat", "join ann"), ("bob", "host 3")] {
+    _ = say(who, line)
+  }
+}
+
+// Here dan has a name, and any game that he's at ends when ann and bob leave.
+type MemberSpot = Spot where it is not :nameless | :refused_a_name | :about_to_move
 
 type LastLine = absent | accepted | refused | blank | overlong
 
 test "a silent person keeps their place for just 30 minutes outside a game" (
-  spot: Spot,
+  spot: MemberSpot,
   last: LastLine,
   drip: PieceSize?,
 ) with scenarios {
   with_options("--turn 86400", () => {
-    sign_in(["ann", "bob", "cat", "dan"])
-    for (who, line) in [("ann", "host"), ("cat", "join ann"), ("bob", "host")] {
-      _ = say(who, line)
-    }
-
+    set_up_spots()
     var start = checkpoint()
-    _ = say("dan", spot.line)
+    _ = send("dan", spot.text)
 
     wait(15m)
     _ = say("bob", "look")
@@ -869,8 +881,7 @@ test "a silent person keeps their place for just 30 minutes outside a game" (
     }
 
     expect receive_until("dan", start, 30m - 100ms) == ""
-    reply = write_bytes("dan", "", 1s)
-    expect reply.bytes() == idle_too_long and reply.is_closed()
+    expect is_dropped_as_idle("dan")
     expect say("newcomer", "dan").contains("Hello, dan.")
   })
 }
@@ -1189,17 +1200,7 @@ test "no verdict follows a spectator to the computer's table" with scenarios {
   })
 }
 
-// Seats ann and bob at the chains 5 and 4, has ann draft, and then has each line typed. cat is left
-// in the lobby, and nobody has anything left to read.
-fn play_from_draft(lines: [(Str, Str)]) {
-  seat_players("5 4")
-  sign_in(["cat"])
-  _ = say("ann", "draft end 2 middle 1")
-  for (who, line) in lines { expect not say(who, line).contains("Sorry") }
-  for who in ["ann", "bob"] { _ = receive(who) }
-}
-
-// The answer to `moves` in that duel, if these lines follow the draft's.
+// The answer to `moves` after `play_opening`, if these lines follow the draft's.
 fn move_list(lines: [Str]) -> Text {
   "Moves so far:\n  The draft: ann permitted 2 from an end; 1 from the middle.\n"
     + lines.map(line => "  {line}\n").join("")
@@ -1207,8 +1208,7 @@ fn move_list(lines: [Str]) -> Text {
 
 test "the moves are listed in order, until the duel is over" with scenarios {
   with_server(() => {
-    play_from_draft([])
-    _ = say("cat", "watch ann")
+    play_opening([])
     _ = say("bob", "first\ntear 3")
     for (who, tear) in [("ann", "1-2"), ("bob", "4-5"), ("ann", "6-7")] {
       _ = say(who, "tear {tear}")
@@ -1277,8 +1277,7 @@ test "the computer's moves are listed as a person's are" with scenarios {
 
 test "a late spectator reads which tears gave away a win, and nobody else is told" with scenarios {
   with_server(() => {
-    play_from_draft([("bob", "first"), ("bob", "tear 1-2"), ("ann", "tear 7")])
-    _ = say("cat", "watch ann")
+    play_opening([("bob", "first"), ("bob", "tear 1-2"), ("ann", "tear 7")])
     for line in ["moves", "MOVES"] {
       expect say("cat", line) == move_list([
         "The choice: bob went first.",
@@ -1293,8 +1292,7 @@ test "a late spectator reads which tears gave away a win, and nobody else is tol
 
 test "a spectator's list faults a choice too, and a player's faults nothing" with scenarios {
   with_server(() => {
-    play_from_draft([("bob", "second"), ("ann", "tear 2"), ("bob", "tear 6-7")])
-    _ = say("cat", "watch ann")
+    play_opening([("bob", "second"), ("ann", "tear 2"), ("bob", "tear 6-7")])
     askers: List<Str> = ["ann", "bob", "cat"]
     replies = simulate(only: [], () => tasks.map(askers, who => say(who, "moves")))
     expect replies[2] == move_list([
@@ -1328,8 +1326,7 @@ test "the list faults nothing for someone who plays the computer" with scenarios
 
 test "a list that races a tear has all of that tear or none of it" with scenarios {
   with_server(() => {
-    play_from_draft([("bob", "first")])
-    _ = say("cat", "watch ann")
+    play_opening()
     (_, seen) =
       simulate(only: [], () => tasks.all(() => say("bob", "tear 1-2"), () => say("cat", "moves")))
     seen_in_all = seen + receive("cat")
@@ -1369,7 +1366,7 @@ test "the longest list has the review's suggestions" with scenarios {
 
 test "the choice can be given in the words that asked for it" with scenarios {
   with_server(() => {
-    play_from_draft([])
+    play_opening([])
     expect say("ann", "tear first") == "Sorry: it isn't your turn.\n"
     expect say("bob", "tear first please")
       == "Sorry: name dolls that are side by side, as in: tear 4, or tear 4-6\n"
@@ -1427,30 +1424,14 @@ test "a newcomer has a minute for their name, however they start on it" with sce
   })
 }
 
-// All that dan types to get somewhere. bob's duel has no second player, and ann's has.
-table Arrival     | text: Str {
-  nameless        | ""
-  refused_a_name  | "bob\n"
-  lobby           | "dan\n"
-  hosting         | "dan\nhost 3\n"
-  watching_a_host | "dan\nwatch bob\n"
-  watching_a_game | "dan\nwatch ann\n"
-  waiting_to_move | "dan\njoin bob\n"
-  about_to_move   | "dan\nsolo draft 3\n"
-}
-
 // Has dan arrive, and then send each piece at its step, with no end of line. Returns what he and
 // bob read at each step, which is ten seconds, until he's dropped.
-fn time_line(arrival: Arrival, pieces: [(Int, Text)]) -> List<(Text, Text)> {
+fn time_line(spot: Spot, pieces: [(Int, Text)]) -> List<(Text, Text)> {
   var seen = List<(Text, Text)>()
   with_options("--turn 100 --idle 130", () => {
-    sign_in(["ann", "bob", "cat"])
-    for (who, line) in [("ann", "host 3"), ("cat", "join ann"), ("bob", "host 3")] {
-      _ = say(who, line)
-    }
-
+    set_up_spots()
     start = checkpoint()
-    _ = send("dan", arrival.text)
+    _ = send("dan", spot.text)
     for step in 0..25 {
       wait(10s * step + 5s - since(start))
       text = pieces.filter(piece => piece.0 == step).map(piece => piece.1).join("")
@@ -1466,11 +1447,11 @@ fn time_line(arrival: Arrival, pieces: [(Int, Text)]) -> List<(Text, Text)> {
 type Step = Int where 0 <= it < 25
 
 test "part of a line brings everyone just what silence would, and no sooner or later" (
-  arrival: Arrival,
+  spot: Spot,
   typing: [(Step, PieceSize); 4],
 ) with scenarios {
   // Over 512 bytes can't be a name, and are refused at once.
-  most = if arrival is :nameless | :refused_a_name { 128 } else { 700 }
+  most = if spot is :nameless | :refused_a_name { 128 } else { 700 }
   pieces = typing.map(((step, size)) => (Int(step), "x".repeat(min(size, most))))
-  expect time_line(arrival, pieces) == time_line(arrival, [])
+  expect time_line(spot, pieces) == time_line(spot, [])
 }

@@ -54,7 +54,7 @@ fn enter(who: Name) {
 
 // Has a crowd do anything, and returns how many verdicts and wins were read. People read late here,
 // so notices are still waiting when they change places.
-fn run_crowd(seed: u64) -> (Int, Int) {
+fn count_verdicts_and_wins(seed: u64) -> (Int, Int) {
   var rng = random.new(seed), last_watched = Map<Name, Bool>(), verdicts = 0, wins = 0
   for who in people { enter(who) }
 
@@ -89,11 +89,11 @@ fn run_crowd(seed: u64) -> (Int, Int) {
 
 test "only those who last asked to watch read a verdict" (seed: u64)
     with Shared = hall.new(usual_limits) {
-  _ = run_crowd(seed)
+  _ = count_verdicts_and_wins(seed)
 }
 
 test "the crowd gets as far as verdicts and wins" with Shared = hall.new(usual_limits) {
-  (verdicts, wins) = run_crowd(1)
+  (verdicts, wins) = count_verdicts_and_wins(1)
   expect verdicts > 0 and wins > 0
 }
 
