@@ -1,0 +1,55 @@
+// Listing, hosting, joining and leaving duels.
+import tasks
+import server/scenarios { close }
+import ./helpers { receive, say, seat_players, sign_in, with_server }
+
+test "a duel is listed, and seats two people" with scenarios {
+  with_server(() => {
+    sign_in(["ann", "bob", "cat"])
+    expect say("bob", "join ann").starts_with("Sorry: nobody of that name is playing.")
+    expect say("ann", "host").ends_with("Waiting for someone to type: join ann\n")
+    expect say("ann", each("host", "join ann")).starts_with("Sorry: you're seated at a duel.")
+    expect say("bob", "duels") == "Duels:\n  ann is waiting for an opponent: join ann\n"
+
+    expect say("bob", "join ann").starts_with("bob sits down against ann.\n")
+    expect receive("ann").starts_with("bob sits down against ann.\n")
+    expect say("cat", "join {each("ann", "bob")}") == "Sorry: both seats are taken.\n"
+
+    _ = say("cat", "host")
+    expect say("cat", "duels").lines()[1].starts_with("  cat is waiting")
+    expect say("cat", "duels").lines()[2].starts_with("  ann is playing bob")
+  })
+}
+
+test "only one of the people who join at once gets the seat" with scenarios {
+  with_server(() => {
+    guests: List<Str> = ["bob", "cat", "dan"]
+    sign_in(["ann"] + guests)
+    _ = say("ann", "host")
+    replies = simulate(only: [], () => tasks.map(guests, guest => say(guest, "join ann")))
+    expect replies.count(reply => reply.contains("sits down")) == 1
+    expect replies.count(reply => reply == "Sorry: both seats are taken.\n") == 2
+  })
+}
+
+test "a host with no opponent can call the duel off" with scenarios {
+  with_server(() => {
+    sign_in(["ann"])
+    _ = say("ann", "host")
+    expect say("ann", "leave") == "ann calls off the duel.\nYou're back in the lobby.\n"
+    expect say("ann", "leave") == "Sorry: you aren't at a duel.\n"
+  })
+}
+
+test "a player who leaves, quits or is cut off forfeits" with scenarios {
+  with_server(() => {
+    seat_players("3 4")
+
+    (leaver, winner) = each(("ann", "bob"), ("bob", "ann"))
+    way = each("leave", "quit", "cut off")
+    if way == "cut off" { close(leaver) } else { _ = say(leaver, way) }
+    expect receive(winner)
+      == "{leaver} leaves, so {winner} wins by forfeit.\nYou're back in the lobby.\n"
+    expect say(winner, "duels").starts_with("There are no duels.")
+  })
+}

@@ -1,0 +1,11 @@
+// Starting the server.
+import server/scenarios
+import ../main
+
+test "a time limit is a whole number of seconds, from 1 to 86400" with scenarios {
+  scenarios.run(main.main, autostart: false, () => {
+    option = "{each("--turn", "--idle")} {each("0", "1.5", "86401", "-1", "soon", "2s")}"
+    ended = scenarios.run_command("--listen 127.0.0.1:8090 {option}")
+    expect ended.exit_code == 2 and ended.stdout == ""
+  })
+}
