@@ -17,6 +17,15 @@ test "a mistyped or overlong command doesn't cost a member their connection" wit
   })
 }
 
+test "a line may have 512 bytes, and a longer one doesn't spoil the next" with scenarios {
+  with_server(() => {
+    sign_in(["ann"])
+    expect say("ann", "{" ".repeat(507)}leave") == "Sorry: you aren't at a duel.\n"
+    expect say("ann", "{" ".repeat(508)}leave") == "Sorry: that line is too long.\n"
+    expect say("ann", "leave") == "Sorry: you aren't at a duel.\n"
+  })
+}
+
 test "a player who is partway through an overlong line still hears the result" with scenarios {
   with_server(() => {
     seat_players("3 4")

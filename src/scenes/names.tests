@@ -41,6 +41,16 @@ test "a first line that isn't a name closes the connection" with scenarios {
   })
 }
 
+test "a newcomer whose first line is too long is told which limit it passed" with scenarios {
+  with_server(() => {
+    (size, why) =
+      each((21, "a name is 1 to 20 letters, digits, - or _"), (513, "that line is too long"))
+    _ = receive("a")
+    reply = write_bytes("a", "{"a".repeat(size)}\n", 1s)
+    expect reply.bytes() == "Sorry: {why}. Goodbye.\n" and reply.is_closed()
+  })
+}
+
 test "a member may be silent for longer than a stranger" with scenarios {
   with_server(() => {
     sign_in(["ann"])

@@ -92,3 +92,28 @@ test "a last tear and a forfeit at once end the game just one way" with scenario
     expect ann.contains("forfeit") == bob.contains("forfeit")
   })
 }
+
+test "a treaty reads in the order of its places, and each term permits its own tears"
+    with scenarios {
+  with_server(() => {
+    seat_players("3, 1, 4")
+    expect say("ann", "draft whole 3, middle 2, end 4, whole 1, whole 3")
+      .contains("\nTreaty: tear 4 from an end; 2 from the middle; 1 or 3 as a whole chain.\n")
+    _ = say("bob", "first")
+    expect say("bob", "tears") == "Legal tears: 1-3, 4, 5-8, 6-7\n"
+    expect say("bob", "tear 6, 7").starts_with("bob tears 6-7.\n")
+    _ = receive("ann")
+    expect say("ann", "tears") == "Legal tears: 1-3, 4, 5, 8\n"
+  })
+}
+
+test "a tear may name dolls that no game has, that this one hasn't, or one doll twice"
+    with scenarios {
+  with_server(() => {
+    play_opening()
+    expect say("bob", "tear 259")
+      == "Sorry: name dolls that are side by side, as in: tear 4, or tear 4-6\n"
+    expect say("bob", "tear 1-180") == "Sorry: there's no doll 10.\n"
+    expect say("bob", "tear 3-3").starts_with("bob tears 3.\n")
+  })
+}

@@ -53,3 +53,39 @@ test "a player who leaves, quits or is cut off forfeits" with scenarios {
     expect say(winner, "duels").starts_with("There are no duels.")
   })
 }
+
+test "the list of duels follows each one that starts, fills or ends" with scenarios {
+  with_server(() => {
+    sign_in(["zed", "amy", "bob", "cat", "dan"])
+    for (who, line) in [("zed", "host"), ("amy", "solo easy"), ("bob", "host")] {
+      _ = say(who, line)
+    }
+
+    bob = "  bob is waiting for an opponent: join bob\n"
+    zed = "  zed is waiting for an opponent: join zed\n"
+    amy = "  amy is playing computer (easy): watch amy\n"
+    expect say("dan", "duels") == "Duels:\n{bob}{zed}{amy}"
+
+    _ = say("cat", "join bob")
+    expect say("dan", "duels") == "Duels:\n{zed}{amy}  bob is playing cat: watch bob\n"
+
+    for (who, line) in [("cat", "leave"), ("bob", "host"), ("amy", "leave")] { _ = say(who, line) }
+    expect say("dan", "duels") == "Duels:\n{bob}{zed}"
+  })
+}
+
+// The numbers in each row of the picture that a host is shown.
+fn rows_of_dolls(reply: Str) -> List<List<Int>> {
+  rows = reply.lines().map(line => line.words().filter_map(word => word.to_int()))
+  rows.filter(row => not row.is_empty())
+}
+
+fn dolls(first: Int, last: Int) -> List<Int> { List.filled_by(last - first + 1, i => first + i) }
+
+test "a host's chains share a row for just as long as they fit" with scenarios {
+  with_server(() => {
+    sign_in(["ann", "bob"])
+    expect rows_of_dolls(say("ann", "host 10 9")) == [dolls(1, 19)]
+    expect rows_of_dolls(say("bob", "host 10 10")) == [dolls(1, 10), dolls(11, 20)]
+  })
+}

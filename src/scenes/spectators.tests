@@ -1,7 +1,7 @@
 // Watching a duel, and keeping its verdicts from the players.
 import tasks
 import server/scenarios { close, wait, write_bytes }
-import ./helpers { receive, say, seat_players, sign_in, with_server }
+import ./helpers { in_lobby, receive, say, seat_players, sign_in, with_server }
 
 test "a spectator gets a verdict after every step, and the players get none" with scenarios {
   with_server(() => {
@@ -108,5 +108,25 @@ test "a spectator can't pass a verdict to a player through the list of duels" wi
     sign_in(["bob-wins-by-tear-3"])
     _ = say("bob-wins-by-tear-3", "host")
     expect say("bob", "duels") == "Sorry: you're seated at a duel. Finish it, or leave.\n"
+  })
+}
+
+test "a spectator stays through a refusal, and hears only of the duel that they watched last"
+    with scenarios {
+  with_server(() => {
+    seat_players("5 4")
+    sign_in(["cat", "dan"])
+    _ = say("dan", "host 3")
+    expect say("cat", "watch bob").starts_with("You're watching ann's duel.\n")
+    expect say("cat", "watch eve")
+      == "Sorry: nobody of that name is playing. Type duels for the list.\n"
+    expect say("cat", "join bob") == "Sorry: both seats are taken.\n"
+    _ = say("ann", "draft end 2 middle 1")
+    expect receive("cat").contains("Verdict: bob should win, by going first.\n")
+
+    _ = say("cat", "watch dan")
+    expect say("bob", "first").ends_with("Your tear.\n") and receive("cat") == ""
+    _ = say("dan", "leave")
+    expect receive("cat") == "dan calls off the duel.\n{in_lobby}"
   })
 }
