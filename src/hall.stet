@@ -17,8 +17,8 @@ import shared_state { SharedState, Table, Tx, Visitor }
 import tasks
 import ./board { Deal }
 import ./computer { Computer }
-import ./directory { Directory }
 import ./duel { Duel, Turn }
+import ./duels { Duels }
 import ./game { Action, Game, Seat, can_tear, has_last_tear }
 import ./history
 import ./member { Member, Role }
@@ -30,12 +30,7 @@ import ./time_limits { TimeLimits }
 
 pub shared port Shared = SharedState<Hall>
 
-pub type Hall {
-  limits: TimeLimits,
-  members: Table<Name, Member> = Table(),
-  duels: Table<Name, Duel> = Table(),  // by host
-  directory: Directory = Directory(),  // the same duels, as they're listed
-}
+pub type Hall { limits: TimeLimits, members: Table<Name, Member> = Table(), duels: Duels = Duels() }
   // A member's role says where they really are. So all that Member promises of someone who's seated
   // is true of every person who plays a duel.
   claim every host: Name {

@@ -7,7 +7,7 @@ pub fn Hall.duels_due(self, now: MonotonicTime) -> List<Name> {
     if @has_waited_a_turn(host, now) { result.has(host) }
   }
 
-  @duels.keys_where((_, duel) => duel.alarm(@limits.turn, now) is not none)
+  @duels.hosts_where(duel => duel.alarm(@limits.turn, now) is not none)
 }
 
 // The duel may have moved on, or ended, since it was found to be due.
@@ -19,15 +19,16 @@ pub fn Hall.check_clock(edit self, edit tx: Tx, host: Name, now: MonotonicTime) 
     @keeps_game(old self, host)
   }
 
-  edit duel = @duels.get_to_edit(host) else return
+  duel = @duels.get(host) else return
   match duel.alarm(@limits.turn, now) {
     none => {}
     some(:warning) => {
-      if edit duel.turn is some(turn) { turn.is_warned = true }
-      @tell(edit tx, duel.awaited() else panic("a clock runs for someone"), :time_is_short)
+      slow = duel.awaited() else panic("a clock runs for someone")
+      @duels.note_warning(host)
+      @tell(edit tx, slow, :time_is_short)
     }
     some(:time_up) => {
-      duel.game.time_out()
+      @duels.game_to_edit(host).time_out()
       @show_change(edit tx, host, now)
     }
   }

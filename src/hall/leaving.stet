@@ -28,7 +28,7 @@ pub fn Hall.get_up(edit self, edit tx: Tx, who: Name, now: MonotonicTime) {
     :in_lobby => {}
     :seated(host) => @abandon(edit tx, who, host, now)
     :watching(host) => {
-      @duels.at_to_edit(host).spectators.retain(spectator => spectator != who)
+      @duels.spectators_to_edit(host).retain(spectator => spectator != who)
       @members.at_to_edit(who).move_to(:in_lobby)
     }
   }
@@ -40,7 +40,7 @@ fn Hall.abandon(edit self, edit tx: Tx, who: Name, host: Name, now: MonotonicTim
   claim if role_in(old @members, who) == :seated(host) { role_in(@members, who) == :in_lobby }
 
   if @duels.at(host).players() is some(players) {
-    @duels.at_to_edit(host).game.forfeit(players.seat_of(who))
+    @duels.game_to_edit(host).forfeit(players.seat_of(who))
     @show_change(edit tx, host, now)
   } else {
     @announce(edit tx, host, :called_off(host))
@@ -56,7 +56,6 @@ fn Hall.close(edit self, edit tx: Tx, host: Name, now: MonotonicTime) {
   }
 
   names = @duels.at(host).everyone()
-  @directory.remove(@duels.at(host).listed())
   @duels.remove(host)
   for at, who in names {
     invariant every other: Name {

@@ -81,8 +81,8 @@ fn Hall.make_move(
   }
 
   players = @duels.at(host).players() else panic("both seats are taken")
-  @duels.at_to_edit(host).game.play(seat, action)
-  @duels.at_to_edit(host).turn = Turn { began: now }
+  @duels.game_to_edit(host).play(seat, action)
+  @duels.start_turn(host, now)
   @announce(edit tx, host, :played(players, seat, action))
   @show_change(edit tx, host, now)
 }

@@ -13,8 +13,7 @@ pub fn Hall.host(edit self, edit tx: Tx, who: Name, deal: Deal, now: MonotonicTi
   if @role_of(who) is :seated(_) { fail Refusal.already_seated }
   @get_up(edit tx, who, now)
   @members.at_to_edit(who).move_to(:seated(who))
-  @duels.put(who, Duel { host: who, game: Game(deal) })
-  @directory.add(@duels.at(who).listed())
+  @duels.add(Duel { host: who, game: Game(deal) })
   @show_change(edit tx, who, now)
 }
 
@@ -40,8 +39,7 @@ pub fn Hall.solo(
   @members.at_to_edit(who).move_to(:seated(who))
   duel = Duel { host: who, guest: :computer(opponent), game: Game(deal), turn: Turn { began: now } }
   players = duel.players() else panic("both seats are taken")
-  @duels.put(who, duel)
-  @directory.add(@duels.at(who).listed())
+  @duels.add(duel)
   @announce(edit tx, who, :began(players, @limits.turn))
   @announce(edit tx, who, :computer_level(opponent.level))
   @show_change(edit tx, who, now)
@@ -57,10 +55,7 @@ pub fn Hall.join(edit self, edit tx: Tx, who: Name, host: Name, now: MonotonicTi
   if @duels.at(@duel_played_by(host)).guest is not none { fail Refusal.seats_taken }
   @get_up(edit tx, who, now)
   @members.at_to_edit(who).move_to(:seated(host))
-  @directory.remove(@duels.at(host).listed())
-  @duels.at_to_edit(host).guest = :person(who)
-  @duels.at_to_edit(host).turn = Turn { began: now }
-  @directory.add(@duels.at(host).listed())
+  @duels.seat_guest(host, who, now)
   @announce(edit tx, host, :began(Players { drafter: host, chooser: who }, @limits.turn))
   @show_change(edit tx, host, now)
 }
@@ -73,7 +68,7 @@ pub fn Hall.watch(edit self, edit tx: Tx, who: Name, player: Name, now: Monotoni
   @get_up(edit tx, who, now)
   if @duels.at(host).spectators.size >= max_spectators { fail Refusal.gallery_is_full }
   @members.at_to_edit(who).move_to(:watching(host))
-  @duels.at_to_edit(host).spectators.push(who)
+  @duels.spectators_to_edit(host).push(who)
   @tell(edit tx, who, :watching(host))
   @look(edit tx, who)
 }

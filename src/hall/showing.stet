@@ -13,7 +13,7 @@ pub fn Hall.list_duels(edit self, edit tx: Tx, who: Name) fails Refusal {
 fn Hall.listing(self) -> Notice {
   claim result is :duels(_, _)
 
-  :duels(@directory.listed, @duels.size() - @directory.listed.size)
+  :duels(@duels.listed(), @duels.unlisted())
 }
 
 pub fn Hall.look(edit self, edit tx: Tx, who: Name) fails Refusal {
