@@ -39,6 +39,13 @@ pub fn Duel.players(self) -> Players? {
   }
 }
 
+// The players of a duel that's known to have both.
+pub fn Duel.both_players(self) -> Players {
+  proved require @guest is not none
+
+  @players() else panic("both seats are taken")
+}
+
 pub spec fn Duel.seats(self, who: Name) -> Bool { @host == who or @guest == :person(who) }
 
 spec fn Duel.is_between(self, players: Players) -> Bool { @players() == players }

@@ -23,7 +23,7 @@ import ./game { Action, Game, Seat, can_tear, has_last_tear }
 import ./history
 import ./member { Member, Role }
 import ./name { Name }
-import ./notice { Notice, Players }
+import ./notice { Notice }
 import ./refusal { Refusal }
 import ./review
 import ./time_limits { TimeLimits }

@@ -80,7 +80,7 @@ fn Hall.make_move(
     @keeps_game(old self, host) and @keeps_clock(old self, host)
   }
 
-  players = @duels.at(host).players() else panic("both seats are taken")
+  players = @duels.at(host).both_players()
   @duels.game_to_edit(host).play(seat, action)
   @duels.start_turn(host, now)
   @announce(edit tx, host, :played(players, seat, action))

@@ -10,11 +10,7 @@ pub fn Hall.host(edit self, edit tx: Tx, who: Name, deal: Deal, now: MonotonicTi
     @duels.get(who) is some(duel) and identical(duel.game, Game(deal))
   }
 
-  if @role_of(who) is :seated(_) { fail Refusal.already_seated }
-  @get_up(edit tx, who, now)
-  @members.at_to_edit(who).move_to(:seated(who))
-  @duels.add(Duel { host: who, game: Game(deal) })
-  @show_change(edit tx, who, now)
+  @sit_down(edit tx, who, :as_host(deal), now)
 }
 
 pub fn Hall.solo(
@@ -34,15 +30,7 @@ pub fn Hall.solo(
       and duel.turn == Turn { began: now }
   }
 
-  if @role_of(who) is :seated(_) { fail Refusal.already_seated }
-  @get_up(edit tx, who, now)
-  @members.at_to_edit(who).move_to(:seated(who))
-  duel = Duel { host: who, guest: :computer(opponent), game: Game(deal), turn: Turn { began: now } }
-  players = duel.players() else panic("both seats are taken")
-  @duels.add(duel)
-  @announce(edit tx, who, :began(players, @limits.turn))
-  @announce(edit tx, who, :computer_level(opponent.level))
-  @show_change(edit tx, who, now)
+  @sit_down(edit tx, who, :against_computer(opponent, deal), now)
   @let_computer_play(edit tx, who, now)
 }
 
@@ -51,12 +39,39 @@ pub fn Hall.join(edit self, edit tx: Tx, who: Name, host: Name, now: MonotonicTi
     (old @duels).get(host)?.turn is none and @starts_turn(old self, host, now)
   }
 
+  @sit_down(edit tx, who, :as_guest(host), now)
+}
+
+// The ways to take a seat.
+type Sitting = as_host(Deal) | against_computer(Computer, Deal) | as_guest(host: Name)
+
+// Everyone who takes a seat does it here. They give up any duel that they were watching, and their
+// role changes along with the duel.
+fn Hall.sit_down(edit self, edit tx: Tx, who: Name, sitting: Sitting, now: MonotonicTime)
+    fails Refusal {
   if @role_of(who) is :seated(_) { fail Refusal.already_seated }
-  if @duels.at(@duel_played_by(host)).guest is not none { fail Refusal.seats_taken }
+  host = if sitting is :as_guest(player) { @duel_with_free_seat(player) } else { who }
   @get_up(edit tx, who, now)
   @members.at_to_edit(who).move_to(:seated(host))
-  @duels.seat_guest(host, who, now)
-  @announce(edit tx, host, :began(Players { drafter: host, chooser: who }, @limits.turn))
+  match sitting {
+    :as_host(deal) => @duels.add(Duel { host, game: Game(deal) })
+    :against_computer(opponent, deal) => @duels.add(Duel {
+      host,
+      guest: :computer(opponent),
+      game: Game(deal),
+      turn: Turn { began: now },
+    })
+    :as_guest(_) => @duels.seat_guest(host, who, now)
+  }
+
+  if @duels.at(host).players() is some(players) {
+    @announce(edit tx, host, :began(players, @limits.turn))
+  }
+
+  if sitting is :against_computer(opponent, _) {
+    @announce(edit tx, host, :computer_level(opponent.level))
+  }
+
   @show_change(edit tx, host, now)
 }
 
@@ -73,8 +88,14 @@ pub fn Hall.watch(edit self, edit tx: Tx, who: Name, player: Name, now: Monotoni
   @look(edit tx, who)
 }
 
-// Returns the duel's host.
+// This and the next return the duel's host.
 fn Hall.duel_played_by(self, player: Name) -> Name fails Refusal {
   some(:seated(host)) = @members.get(player)?.role else fail Refusal.no_such_duel
+  host
+}
+
+fn Hall.duel_with_free_seat(self, player: Name) -> Name fails Refusal {
+  host = @duel_played_by(player)
+  if @duels.at(host).guest is not none { fail Refusal.seats_taken }
   host
 }

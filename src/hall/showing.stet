@@ -36,8 +36,7 @@ pub fn Hall.list_moves(edit self, edit tx: Tx, who: Name) fails Refusal {
   duel = @duel_attended_by(who)
   if duel.game.phase is :drafting { fail Refusal.no_treaty_yet }
   if @role_of(who) is :watching(host) { return @tell_judged_moves(edit tx, who, host) }
-  players = duel.players() else panic("both seats are taken")
-  @tell(edit tx, who, :moves(players, history.of(duel.game)))
+  @tell(edit tx, who, :moves(duel.both_players(), history.of(duel.game)))
 }
 
 fn Hall.duel_attended_by(self, who: Name) -> read Duel fails Refusal {

@@ -18,11 +18,11 @@ fn Hall.tell_verdict(edit self, edit tx: Tx, names: [Name], host: Name) fails no
 }
 
 fn Hall.tell_judged_moves(edit self, edit tx: Tx, who: Name, host: Name) fails nothing {
-  proved require role_in(@members, who) == :watching(host)
+  proved require role_in(@members, who) == :watching(host) and @is_at_a_drafted_game(who)
   claim @differs_only_for(old self, who) and @has_listed_moves(old self, who)
 
   duel = @duels.at(host)
-  players = duel.players() else panic("both seats are taken")
+  players = duel.both_players()
   @tell(edit tx, who, :judged_moves(players, history.of(duel.game), review.so_far(duel.game)))
 }
 
