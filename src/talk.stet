@@ -62,9 +62,7 @@ pub fn handle_connection(edit connection: listener.Connection) {
     send_notices(edit connection, who)
     connection.mark_idle()
     line = read_line(edit connection, who, edit is_overlong) else {
-      if dismiss_if_idle(edit connection, who) {
-        return connection.send("Sorry: you've been idle too long. Goodbye.\n")
-      }
+      if dismiss_if_idle(edit connection, who) { return connection.send(words.idle_too_long) }
 
       continue
     }
@@ -85,7 +83,7 @@ pub fn handle_connection(edit connection: listener.Connection) {
   }
 
   send_notices(edit connection, who)
-  connection.send("Goodbye.\n")
+  connection.send(words.goodbye)
 }
 
 fn is_idle(who: Name) -> Bool {
@@ -216,12 +214,12 @@ fn sign_in(edit connection: listener.Connection) -> Visit? {
   // Asking for a name that's taken doesn't cost its holder their name or their game.
   claim if succeeds { Hall.exit never called }
 
-  connection.send("Welcome to Paper Doll Treaty. What's your name?\n")
+  connection.send(words.welcome)
   loop {
     connection.mark_idle()
     line = tasks.limit_waits(time_for_name, () => connection.read_line(max_line_size))
     who = name.parse(line.utf8_lossy()) else {
-      connection.send("Sorry: a name is 1 to {name.max_size} letters, digits, - or _. Goodbye.\n")
+      connection.send(words.not_a_name)
       return none
     }
 
@@ -229,17 +227,17 @@ fn sign_in(edit connection: listener.Connection) -> Visit? {
       return Visit { who }
     }
 
-    connection.send("Sorry: that name is taken. What's your name?\n")
+    connection.send(words.name_is_taken)
   }
 }
 
 // The listener calls this whenever a connection ends, unless handle_connection returned normally.
 pub fn send_goodbye(socket: net.Conn, reason: listener.EndReason) {
   goodbye = match reason {
-    :full => "Sorry: the server is full. Goodbye.\n"
-    :draining => "The server is shutting down. Goodbye.\n"
-    :idle => "Sorry: that took too long. Goodbye.\n"
-    :too_long => "Sorry: that line is too long. Goodbye.\n"
+    :full => words.server_is_full
+    :draining => words.shutting_down
+    :idle => words.name_came_late
+    :too_long => words.first_line_too_long
     :stopped(_) | :closed | :aborted => return
   }
 

@@ -1,4 +1,4 @@
-// Puts notices into words.
+// All that the server says: the lines that begin and end a connection, and notices put into words.
 import ./board { Board, Tear, max_chains }
 import ./game { Action, Seat }
 import ./history { History }
@@ -10,6 +10,19 @@ import ./review { Review, Slip }
 import ./time_limits { warning_seconds }
 import ./treaty { Place, Treaty, max_chain_size }
 import ./verdict { Verdict }
+
+// These ask for a name.
+pub const welcome = "Welcome to Paper Doll Treaty. What's your name?\n"
+pub const name_is_taken = "Sorry: that name is taken. What's your name?\n"
+
+// Each of these is the last line of a connection.
+pub const not_a_name = "Sorry: a name is 1 to {name.max_size} letters, digits, - or _. Goodbye.\n"
+pub const name_came_late = "Sorry: that took too long. Goodbye.\n"
+pub const first_line_too_long = "Sorry: that line is too long. Goodbye.\n"
+pub const server_is_full = "Sorry: the server is full. Goodbye.\n"
+pub const idle_too_long = "Sorry: you've been idle too long. Goodbye.\n"
+pub const shutting_down = "The server is shutting down. Goodbye.\n"
+pub const goodbye = "Goodbye.\n"
 
 const help = """
   One player drafts a treaty, which says how chains of paper dolls may be torn.
