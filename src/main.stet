@@ -33,7 +33,7 @@ claim never uses review.of except [hall.Hall.announce_review]
 claim never uses member.Member.take_outbox except [talk.send_notices]
 
 claim never uses member.Member.has_notices except [
-  talk.read_line,
+  talk.wait_for_event,
   talk.send_notices,
   talk.dismiss_if_idle,
 ]

@@ -22,7 +22,13 @@ pub const options: listener.Options = listener.Options {
   // A place may hold a whole game, all of its notices, and buffers for what's read and sent.
   memory_per_connection: 1 << 20,
   evict_when_full: :never,
-  limits: tasks.Limits { cpu: :per_slice(10s), memory: 64 << 20 },
+  limits: tasks.Limits {
+    // This is the library's default. No command comes near it, so it stops only a runaway loop.
+    cpu: :per_slice(10s),
+    // This is far above a place's share, since what a move adds to the outboxes of up to 1,000
+    // spectators counts against the connection that made it.
+    memory: 64 << 20,
+  },
 }
 
 // However a connection ends, its Visit is dropped, and that frees the name and any seat.
@@ -57,34 +63,68 @@ pub fn handle_connection(edit connection: listener.Connection) {
 
   visit = sign_in(edit connection) else return
   who = visit.who
-  var is_overlong = false
   loop {
-    send_notices(edit connection, who)
-    connection.mark_idle()
-    line = read_line(edit connection, who, edit is_overlong) else {
-      if dismiss_if_idle(edit connection, who) { return connection.send(words.idle_too_long) }
-
-      continue
-    }
-
+    line = next_line(edit connection, who) else return connection.send(words.idle_too_long)
     shared_state.change(Shared, (state, _) => state.note_line(who, Clock.monotonic()))
     send_notices(edit connection, who)  // A whole game may have gone by during a long send.
-    {
-      if replace(edit is_overlong, false) { fail Refusal.line_too_long }
-      order = command.parse(line.utf8_lossy()) else continue
-      shared_state.change(
-        Shared,
-        (state, tx) => carry_out(edit state, edit tx, who, order, Clock.monotonic()),
-      )
-      if order is :quit { break }
-    } catch Refusal(refusal) {
-      shared_state.change(Shared, (state, tx) => state.tell(edit tx, who, :refused(refusal)))
-    }
+    if answer(who, line) is :hang_up { break }
   }
 
   send_notices(edit connection, who)
   connection.send(words.goodbye)
 }
+
+// A line that a member has ended. Nothing is kept of one that's too long.
+type Line = whole(List<u8>) | overlong
+
+// Waits for the member's next line, and sends their notices meanwhile. Returns none if they've been
+// dismissed as idle.
+fn next_line(edit connection: listener.Connection, who: Name) -> Line? {
+  var has_overflowed = false
+  loop {
+    send_notices(edit connection, who)
+    connection.mark_idle()
+    match wait_for_event(edit connection, who) {
+      :line_ended(bytes) => return if has_overflowed { :overlong } else { :whole(bytes) }
+      :notices_waiting => continue
+      :overflow => has_overflowed = true
+      :long_silence => {}
+    }
+
+    // Part of a line is silence too, however fast it comes.
+    if dismiss_if_idle(edit connection, who) { return none }
+  }
+}
+
+// What ends a wait on a member's connection. After an overflow, a line has only its last bytes.
+type Event = line_ended(List<u8>) | notices_waiting | overflow | long_silence
+
+// A line's overflow is dropped as it arrives, so that it can't hold up notices or the idle limit.
+fn wait_for_event(edit connection: listener.Connection, who: Name) -> Event {
+  line = connection.read_line_or(
+    max_line_size,
+    hall.doorbell(who),
+    () => has_notices(who) or is_idle(who),
+  ) catch reason {
+    if reason is :too_long {
+      connection.skip(connection.buffered().find_or_end('\n'))
+      return :overflow
+    }
+
+    // A shutdown ends the wait even if there are notices to send.
+    if reason is :draining {
+      send_notices(edit connection, who)
+      connection.mark_idle()
+    }
+
+    fail reason
+  }
+
+  if line is some(bytes) { return :line_ended(bytes) }
+  if has_notices(who) { :notices_waiting } else { :long_silence }
+}
+
+fn has_notices(who: Name) -> Bool { shared_state.read(Shared, state => state.has_notices(who)) }
 
 fn is_idle(who: Name) -> Bool {
   shared_state.read(Shared, state => state.is_idle(who, Clock.monotonic()))
@@ -115,7 +155,7 @@ fn send_notices(edit connection: listener.Connection, who: Name) {
   claim before Hall.take_notices(who: owner) { owner == who }
   claim if succeeds { last Hall.has_notices(who: who) returned false }
 
-  while shared_state.read(Shared, state => state.has_notices(who)) {
+  while has_notices(who) {
     var batch = ""
     for notice in shared_state.change(Shared, (state, _) => state.take_notices(who)) {
       if batch.size >= batch_size { connection.send(replace(edit batch, "")) }
@@ -126,28 +166,21 @@ fn send_notices(edit connection: listener.Connection, who: Name) {
   }
 }
 
-// Returns none as soon as there are notices to send, or the member has been idle too long. An
-// overlong line is dropped as it arrives, so that it can't hold up either. That sets `is_overlong`,
-// and only the end of the line is returned.
-fn read_line(edit connection: listener.Connection, who: Name, edit is_overlong: Bool) -> List<u8>? {
-  connection.read_line_or(
-    max_line_size,
-    hall.doorbell(who),
-    () => shared_state.read(Shared, state => state.has_notices(who)) or is_idle(who),
-  ) catch reason {
-    if reason is :too_long {
-      connection.skip(connection.buffered().find_or_end('\n'))
-      is_overlong = true
-      return none
-    }
+type NextStep = read_on | hang_up
 
-    // A shutdown ends the wait even if there are notices to send.
-    if reason is :draining {
-      send_notices(edit connection, who)
-      connection.mark_idle()
-    }
-
-    fail reason
+// Carries out a line's command, or else leaves its sender a notice that says why not.
+fn answer(who: Name, line: Line) -> NextStep {
+  {
+    :whole(bytes) = line else fail Refusal.line_too_long
+    order = command.parse(bytes.utf8_lossy()) else return :read_on
+    shared_state.change(
+      Shared,
+      (state, tx) => carry_out(edit state, edit tx, who, order, Clock.monotonic()),
+    )
+    if order is :quit { :hang_up } else { :read_on }
+  } catch Refusal(refusal) {
+    shared_state.change(Shared, (state, tx) => state.tell(edit tx, who, :refused(refusal)))
+    :read_on
   }
 }
 
