@@ -34,6 +34,7 @@ pub fn parse(line: Str) -> Command? fails Refusal {
     ["join", who] => :join(name.parse(who) else fail Refusal.no_such_duel)
     ["watch", who] => :watch(name.parse(who) else fail Refusal.no_such_duel)
     ["draft", ..] => :play(:draft(parse_treaty(words[1..]) else fail Refusal.bad_treaty))
+    // A choice names the seat that starts. Only the chooser may make it, so "first" is their seat.
     ["first"] | ["tear", "first"] => :play(:choose(:chooser))
     ["second"] | ["tear", "second"] => :play(:choose(:drafter))
     ["tear", ..] => :play(:tear(parse_tear(words[1..]) else fail Refusal.bad_tear))

@@ -8,6 +8,7 @@ import ./grundy { Values }
 pub data Slip { at: Size, move: Move, better: Tear }
 
 pub type Review {
+  pub readonly starter: Seat?,         // the one that was chosen
   pub readonly better_starter: Seat?,  // This is none if the chooser chose well.
   pub readonly slips: List<Slip>,
 }
@@ -80,6 +81,7 @@ fn better_tear(values: Values, move: Move) -> Tear? {
 
 // The turning points of what has been played. Until the game is over, they're for spectators only.
 pub fn so_far(game: Game) -> Review {
+  claim result.starter == game.starter
   claim identical(result.slips, find_slips(Values(game.treaty), game.moves))
   claim (result.better_starter is none)
     == (game.starter is none
@@ -95,6 +97,7 @@ pub fn so_far(game: Game) -> Review {
   values = Values(game.treaty)
   best: Seat = if values.is_winning(game.opening) { :chooser } else { :drafter }
   Review {
+    starter: game.starter,
     better_starter: if game.starter is none or game.starter == best { none } else { best },
     slips: find_slips(values, game.moves),
   }

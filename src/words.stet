@@ -161,6 +161,7 @@ fn terms(treaty: Treaty) -> Text {
 fn deed(players: Players, action: Action) -> Text {
   match action {
     :draft(_) => "drafts the treaty"
+    // A choice names the seat that starts, and it's the chooser who makes it.
     :choose(:chooser) => "chooses to go first"
     :choose(:drafter) => "chooses to let {players.drafter} go first"
     :tear(tear) => "tears {dolls(tear)}"
@@ -196,7 +197,8 @@ fn prompt(scene: Scene, reader: Name) -> Text {
 
 fn forecast(players: Players, verdict: Verdict) -> Text {
   turn = verdict.turn else {
-    return "{players.chooser} should win, by going {if verdict.is_winning { "first" } else { "second" }}."
+    best_starter: Seat = if verdict.is_winning { :chooser } else { :drafter }
+    return "{players.chooser} should win, by going {order(best_starter)}."
   }
 
   if verdict.is_winning {
@@ -220,10 +222,10 @@ table order(starter: Seat) -> Str {
   :drafter => "second"
 }
 
-// This and the next end the line of a choice or a tear. `better` is what would have kept a win that
-// it gave away.
-fn choice_ending(better: Seat?) -> Text {
-  if better is some(starter) { ", but going {order(starter)} would have won.\n" } else { ".\n" }
+// In this and the next, `better` is what would have kept a win that the move gave away.
+fn choice_line(players: Players, starter: Seat, better: Seat?) -> Text {
+  ending = if better is some(seat) { ", but going {order(seat)} would have won." } else { "." }
+  "  The choice: {players.chooser} went {order(starter)}{ending}\n"
 }
 
 fn tear_ending(better: Tear?) -> Text {
@@ -232,9 +234,7 @@ fn tear_ending(better: Tear?) -> Text {
 
 fn moves_so_far(players: Players, history: History, better_starter: Seat?, slips: [Slip]) -> Text {
   var text = "Moves so far:\n  The draft: {players.drafter} permitted {terms(history.treaty)}.\n"
-  if history.starter is some(starter) {
-    text.add("  The choice: {players.chooser} went {order(starter)}{choice_ending(better_starter)}")
-  }
+  if history.starter is some(starter) { text.add(choice_line(players, starter, better_starter)) }
 
   for at, (seat, tear) in history.tears {
     better = slips.first_where(slip => slip.at == at)?.better
@@ -246,10 +246,8 @@ fn moves_so_far(players: Players, history: History, better_starter: Seat?, slips
 
 fn turning_points(players: Players, review: Review) -> Text {
   var points = List<Text>()
-  if review.better_starter is some(better) {
-    points.push(
-      "  The choice: {players.chooser} went {order(better.other())}{choice_ending(better)}"
-    )
+  if review.starter is some(starter) and review.better_starter is some(better) {
+    points.push(choice_line(players, starter, better))
   }
 
   for slip in review.slips {
