@@ -37,6 +37,7 @@ pub fn Duels.unlisted(self) -> Int { @by_host.size() - @directory.listed.size }
 
 pub fn Duels.add(edit self, take duel: Duel) {
   proved require @get(duel.host) is none
+  claim identical(@get(duel.host), some(duel)) and @differs_only_at(old self, duel.host)
 
   @directory.add(duel.listed())
   @by_host.put(duel.host, duel)
@@ -44,6 +45,11 @@ pub fn Duels.add(edit self, take duel: Duel) {
 
 // Takes a duel's free seat, which starts its clock.
 pub fn Duels.seat_guest(edit self, host: Name, guest: Name, now: MonotonicTime) {
+  claim @differs_only_at(old self, host)
+  claim (old self).get(host) is some(before)
+    and @get(host) is some(duel)
+    and identical(duel, Duel { ..before, guest: :person(guest), turn: Turn { began: now } })
+
   edit duel = @by_host.at_to_edit(host)
 
   // The directory finds an entry by its place in the order, and having a guest changes that place.
@@ -55,6 +61,8 @@ pub fn Duels.seat_guest(edit self, host: Name, guest: Name, now: MonotonicTime) 
 }
 
 pub fn Duels.remove(edit self, host: Name) {
+  claim @get(host) is none and @differs_only_at(old self, host)
+
   @directory.remove(@at(host).listed())
   @by_host.remove(host)
 }
@@ -72,4 +80,8 @@ pub fn Duels.game_to_edit(edit self, host: Name) -> edit Game { @by_host.at_to_e
 
 pub fn Duels.spectators_to_edit(edit self, host: Name) -> edit List<Name> {
   @by_host.at_to_edit(host).spectators
+}
+
+spec fn Duels.differs_only_at(self, earlier: Duels, host: Name) -> Bool {
+  every other: Name { other == host or identical(@get(other), earlier.get(other)) }
 }

@@ -49,9 +49,20 @@ type Sitting = as_host(Deal) | against_computer(Computer, Deal) | as_guest(host:
 // role changes along with the duel.
 fn Hall.sit_down(edit self, edit tx: Tx, who: Name, sitting: Sitting, now: MonotonicTime)
     fails Refusal {
+  claim @limits == old @limits
+  claim if succeeds { @has_seated(old self, who, sitting, now) } else { identical(self, old self) }
+  claim if sitting is not :as_guest(_) {
+    succeeds == (role_in(old @members, who) is not some(:seated(_)))
+  }
+
   if @role_of(who) is :seated(_) { fail Refusal.already_seated }
   host = if sitting is :as_guest(player) { @duel_with_free_seat(player) } else { who }
   @get_up(edit tx, who, now)
+  spec before = self
+  prove every other: Name {
+    if @duels.get(other) is some(duel) { not duel.seats(who) and not duel.spectators.has(who) }
+  }
+
   @members.at_to_edit(who).move_to(:seated(host))
   match sitting {
     :as_host(deal) => @duels.add(Duel { host, game: Game(deal) })
@@ -62,6 +73,25 @@ fn Hall.sit_down(edit self, edit tx: Tx, who: Name, sitting: Sitting, now: Monot
       turn: Turn { began: now },
     })
     :as_guest(_) => @duels.seat_guest(host, who, now)
+  }
+
+  prove every other: Name {
+    role_in(@members, other)
+      == if other == who { some(:seated(host)) } else { role_in(before.members, other) }
+  }
+
+  prove every other: Name {
+    (@duels.get(host) is some(duel) and duel.seats(other))
+      == (other == who or before.duels.get(host) is some(duel) and duel.seats(other))
+  }
+
+  prove every other: Name {
+    (@duels.get(host) is some(duel) and duel.spectators.has(other))
+      == (before.duels.get(host) is some(duel) and duel.spectators.has(other))
+  }
+
+  prove every other: Name {
+    other == host or identical(@duels.get(other), before.duels.get(other))
   }
 
   if @duels.at(host).players() is some(players) {
@@ -98,4 +128,45 @@ fn Hall.duel_with_free_seat(self, player: Name) -> Name fails Refusal {
   host = @duel_played_by(player)
   if @duels.at(host).guest is not none { fail Refusal.seats_taken }
   host
+}
+
+// The rest of this file defines terms for claims, and never runs.
+
+// Whether this member has the seat that they asked for, and nothing else has happened to any duel.
+spec fn Hall.has_seated(
+  self,
+  earlier: Hall,
+  who: Name,
+  sitting: Sitting,
+  now: MonotonicTime,
+) -> Bool {
+  host = if sitting is :as_guest(player) { player } else { who }
+  @duels.get(host) is some(duel)
+    and match sitting {
+      :as_host(deal) =>
+        earlier.duels.get(host) is none and duel.guest is none and identical(duel.game, Game(deal))
+      :against_computer(opponent, deal) => earlier.duels.get(host) is none
+        and duel.guest == :computer(opponent)
+        and identical(duel.game, Game(deal))
+      :as_guest(_) => earlier.duels.get(host) is some(before)
+        and before.guest is none
+        and duel.guest == :person(who)
+        and identical(duel.game, before.game)
+    }
+    and (sitting is :as_host(_) or duel.turn == Turn { began: now })
+    and every other: Name {
+      other == host
+        or @keeps_guest(earlier, other)
+          and @keeps_game(earlier, other)
+          and @keeps_clock(earlier, other)
+    }
+}
+
+// Whether this host has a duel just if they had one, and with the same guest.
+spec fn Hall.keeps_guest(self, earlier: Hall, host: Name) -> Bool {
+  if earlier.duels.get(host) is some(before) {
+    @duels.get(host) is some(duel) and duel.guest == before.guest
+  } else {
+    @duels.get(host) is none
+  }
 }
