@@ -4,15 +4,12 @@ import net
 import tasks
 import ./built { Client, connect, connect_with_small_buffer, enter, with_memory }
 import ./crowds { add_hosts, expect_prompt_tear, play_opening }
+import ./games { evens_first, largest_deal, treaty_of, widest_treaty }
 
 // A treaty for nine chains of 20, and the order in which their dolls are torn, one at a time.
 data Plan { treaty: Text, dolls: List<Int> }
 
-// Tearing the even dolls first leaves as many chains as there can be.
-const long_game = Plan {
-  treaty: "end 1 middle 1",
-  dolls: List.filled_by(180, at => if at < 90 { 2 * at + 2 } else { 2 * (at - 90) + 1 }),
-}
+const long_game = Plan { treaty: "end 1 middle 1", dolls: evens_first }
 
 type Pair { name: Text, host: Client, guest: Client }
 
@@ -21,7 +18,7 @@ fn enter_pair(port: net.Port, name: Str) -> Pair? {
 }
 
 fn Pair.sit_down(edit self) {
-  _ = @host.say("host{" 20".repeat(9)}", "Waiting for someone")
+  _ = @host.say("host {largest_deal}", "Waiting for someone")
   _ = @guest.say("join {@name}", "is drafting")
 }
 
@@ -58,9 +55,8 @@ fn expect_whole_games(edit stalled: List<Client>) {
   tasks.each(edit stalled, (_, client) => {
     seen = client.read_until("You're back in the lobby.")
     tears = seen.lines().count(line => line.words().get(1) == "tears" and line.ends_with("."))
-    if tears != 180 or not seen.contains("urning points") {
-      panic("a spectator read {tears} tears, or no review")
-    }
+    has_review = seen.contains("Turning points:") or seen.contains("No turning points:")
+    if tears != 180 or not has_review { panic("a spectator read {tears} tears, or no review") }
   })
 }
 
@@ -99,16 +95,12 @@ fn stall_at_one_game(port: net.Port) {
   expect_whole_games(edit stalled)
 }
 
-const odd_sizes = List.filled_by(10, i => "{2 * i + 1}").join(" ")
-const all_sizes = List.filled_by(20, i => "{i + 1}").join(" ")
-const widest_treaty = "end {all_sizes} middle {all_sizes} whole {all_sizes}"
-
 // These have the largest boards and treaties, and the longest verdicts that we know of. With only
 // odd sizes, every tear wins if any does.
 const heaviest_games: List<Plan> = [
   Plan { ..long_game, treaty: widest_treaty },
   Plan {
-    treaty: "end {odd_sizes} middle {odd_sizes} whole {odd_sizes}",
+    treaty: treaty_of(List.filled_by(10, i => 2 * i + 1)),
     dolls: List.filled_by(180, at => at + 1),
   },
 ]
@@ -133,7 +125,7 @@ fn play_computer_in_every_place(port: net.Port) {
   while enter(port, "solo-{players.size}") is some(player) { players.push(player) }
 
   for edit player in players {
-    _ = player.say("solo draft easy{" 20".repeat(9)}\ndraft end 1 middle 1", "Your tear.")
+    _ = player.say("solo draft easy {largest_deal}\ndraft end 1 middle 1", "Your tear.")
   }
 
   for turn in 0..90 {

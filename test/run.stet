@@ -3,6 +3,7 @@
 // It also plays the computer, with real random numbers.
 import net
 import ./built { Client, with_server }
+import ./games { evens_first, largest_deal, widest_treaty }
 
 const crowd_size = 200
 
@@ -51,7 +52,7 @@ fn list_longest_game(port: net.Port, edit player: Client, torn: [Int], slips: In
 
 fn play_longest_game(port: net.Port) {
   var ann = Client(port, "ann"), bob = Client(port, "bob")
-  var players_saw = ann.say("host{" 20".repeat(9)}", "join ann")
+  var players_saw = ann.say("host {largest_deal}", "join ann")
   players_saw += bob.say("join ann", "is drafting")
 
   var crowd = List<Client>()
@@ -61,18 +62,15 @@ fn play_longest_game(port: net.Port) {
     crowd.push(fan)
   }
 
-  sizes = List.filled_by(20, i => "{i + 1}").join(" ")
-  players_saw += ann.say("draft end {sizes} middle {sizes} whole {sizes}", "is choosing")
+  players_saw += ann.say("draft {widest_treaty}", "is choosing")
   players_saw += bob.say("first", "Your tear.")
   if bob.say("tears", "Legal tears").count(",") != 9 * 210 - 1 { panic("some tears aren't listed") }
 
-  // Tearing the even dolls first leaves as many chains as there can be.
   var torn = List<Int>(), slips = 0
-  for move in 0..180 {
+  for move, doll in evens_first {
     sizes_before = chain_sizes(torn)
     listed = sizes_before.map(size => "{size}").join(" ")
     values = "  Chain values: {listed} (xor {xor(sizes_before)}).\n"
-    doll = if move < 90 { 2 * move + 2 } else { 2 * (move - 90) + 1 }
     if move == 179 { list_longest_game(port, edit ann, torn, slips) }
 
     edit player = if move % 2 == 0 { bob } else { ann }
@@ -126,10 +124,9 @@ fn fall_silent(port: net.Port) {
 // The hard computer chooses well and never slips, so it wins. The easy one searches the most.
 fn play_computer_on_most_dolls(port: net.Port) {
   var ann = Client(port, "ann")
-  sizes = List.filled_by(20, i => "{i + 1}").join(" ")
   for level in ["easy", "hard"] {
-    _ = ann.say("solo draft {level}{" 20".repeat(9)}", "For example")
-    var seen = play(edit ann, "draft end {sizes} middle {sizes} whole {sizes}")
+    _ = ann.say("solo draft {level} {largest_deal}", "For example")
+    var seen = play(edit ann, "draft {widest_treaty}")
     while not seen.contains("lobby") {
       tears = ann.say("tears", "Legal tears").trim_prefix("Legal tears: ")
       seen = play(edit ann, "tear {tears.cut(',').0.trim()}")
