@@ -58,11 +58,7 @@ fn Hall.sit_down(edit self, edit tx: Tx, who: Name, sitting: Sitting, now: Monot
   if @role_of(who) is :seated(_) { fail Refusal.already_seated }
   host = if sitting is :as_guest(player) { @duel_with_free_seat(player) } else { who }
   @get_up(edit tx, who, now)
-  spec before = self
-  prove every other: Name {
-    if @duels.get(other) is some(duel) { not duel.seats(who) and not duel.spectators.has(who) }
-  }
-
+  spec in_lobby = self
   @members.at_to_edit(who).move_to(:seated(host))
   match sitting {
     :as_host(deal) => @duels.add(Duel { host, game: Game(deal) })
@@ -75,25 +71,8 @@ fn Hall.sit_down(edit self, edit tx: Tx, who: Name, sitting: Sitting, now: Monot
     :as_guest(_) => @duels.seat_guest(host, who, now)
   }
 
-  prove every other: Name {
-    role_in(@members, other)
-      == if other == who { some(:seated(host)) } else { role_in(before.members, other) }
-  }
-
-  prove every other: Name {
-    (@duels.get(host) is some(duel) and duel.seats(other))
-      == (other == who or before.duels.get(host) is some(duel) and duel.seats(other))
-  }
-
-  prove every other: Name {
-    (@duels.get(host) is some(duel) and duel.spectators.has(other))
-      == (before.duels.get(host) is some(duel) and duel.spectators.has(other))
-  }
-
-  prove every other: Name {
-    other == host or identical(@duels.get(other), before.duels.get(other))
-  }
-
+  // This is why every role still says where its member really is.
+  prove @has_one_more_player(in_lobby, who, host)
   if @duels.at(host).players() is some(players) {
     @announce(edit tx, host, :began(players, @limits.turn))
   }
@@ -168,5 +147,15 @@ spec fn Hall.keeps_guest(self, earlier: Hall, host: Name) -> Bool {
     @duels.get(host) is some(duel) and duel.guest == before.guest
   } else {
     @duels.get(host) is none
+  }
+}
+
+// Whether this member has gone from no duel to a seat at this host's, and nobody else has moved.
+spec fn Hall.has_one_more_player(self, earlier: Hall, who: Name, host: Name) -> Bool {
+  @keeps_other_duels(earlier, host) and @duels.get(host) is some(duel) and every other: Name {
+    role_in(@members, other)
+        == (if other == who { some(:seated(host)) } else { role_in(earlier.members, other) })
+      and duel.seats(other) == (role_in(@members, other) == :seated(host))
+      and duel.spectators.has(other) == (role_in(@members, other) == :watching(host))
   }
 }
