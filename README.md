@@ -1,17 +1,101 @@
 # Paper Doll Treaty
 
-A duel over TCP. Chains of paper dolls lie between two players. The host drafts a treaty that says how they may be torn, the guest chooses who starts, and whoever makes the last tear wins. Spectators get a live verdict on who should win, from Sprague-Grundy values. At the end, everyone gets a review of the turning points. Someone with no opponent can play the computer.
+Paper Doll Treaty is a server for a two-player game that you play by typing lines of text. You can play another person or the computer, or watch other people's duels.
 
-    _o___o___o___o___o_     _o___o___o___o_
-    /_\ /_\ /_\ /_\ /_\     /_\ /_\ /_\ /_\
-     1   2   3   4   5       6   7   8   9
+Chains of paper dolls lie between the players. One player drafts a treaty that says how the chains may be torn, such as two dolls from an end or one from the middle. The other chooses who starts. They then take turns, and whoever makes the last tear wins. Spectators are told who should win as the game goes on. At the end, everyone gets a review of its turning points, which are the moves that gave away a win.
 
 ## Running it
+
+Build the server and start it:
 
     stet build
     tmp/main --listen 127.0.0.1:9000
 
-Connect with any line-by-line client, such as `nc 127.0.0.1 9000`, and type a name. Nothing is saved or encrypted, and there are no accounts.
+| Option | What it sets |
+|-|-|
+| `--listen HOST:PORT` | Where players connect. This one is required |
+| `--turn SECONDS` | How long a turn lasts, from 1 to 86400. The default is 180 |
+| `--idle SECONDS` | How long someone may be silent outside a game, from 1 to 86400. The default is 1800 |
+
+The server exits with 2 if an option is wrong, and with 1 if it can't listen. Nothing is saved or encrypted, and there are no accounts.
+
+## Your first game
+
+In another terminal, connect with any line-by-line client, such as `nc 127.0.0.1 9000`. Here is a whole game against the computer, on one chain of three dolls. Type the lines that are marked with `>`, without the mark.
+
+```text
+Welcome to Paper Doll Treaty. What's your name?
+> ann
+Hello, ann. Type help for the rules and the commands.
+There are no duels. Type host to start one, or solo to play the computer.
+> solo draft hard 3
+computer sits down against ann.
+Each turn has 180 seconds.
+The computer's level is hard.
+
+_o___o___o_
+/_\ /_\ /_\
+ 1   2   3
+
+Your draft. Name each place, and then how many dolls may be torn from there:
+  end      from either end of a chain, even if that's all that's left of it
+  middle   from inside a chain, which leaves two
+  whole    a whole chain of just that size
+For example: draft end 2 middle 1 3
+> draft end 1 2
+ann drafts the treaty.
+
+_o___o___o_
+/_\ /_\ /_\
+ 1   2   3
+
+Treaty: tear 1 or 2 from an end.
+computer is choosing who starts.
+computer chooses to let ann go first.
+
+_o___o___o_
+/_\ /_\ /_\
+ 1   2   3
+
+Treaty: tear 1 or 2 from an end.
+Your tear.
+> tear 1
+ann tears 1.
+
+_o___o_
+/_\ /_\
+ 2   3
+
+Treaty: tear 1 or 2 from an end.
+It's computer's tear.
+computer tears 2-3.
+No tear is left, so computer wins!
+
+No turning points: computer chose well and never slipped.
+You're back in the lobby.
+> quit
+Goodbye.
+```
+
+ann never had a chance, since whoever starts on that chain loses, and the computer chose accordingly. So the review, at the end, has no turning points. Type just `solo` to get the choice yourself.
+
+To play a friend, connect once each, as ann and bob. ann types `host 3 2`, bob `join ann`, ann `draft end 1 2`, and bob `first`. If they then type `tear 4`, `tear 1-2`, `tear 3` and `tear 5` in turn, ann wins, and the review shows where bob went wrong:
+
+    Turning points:
+      Move 1, at [1-3] [4-5]: bob tore 4, but 1 would have won.
+
+## Reading a verdict
+
+Someone who types `watch ann` gets a verdict at each step of her duel, once it has a treaty. In that second game, they'd read this once bob had chosen to go first:
+
+    Verdict: bob should win, by tearing 1 or 3 or 4-5.
+      Chain values: 0 2 (xor 2).
+
+A chain's value, known as its Sprague-Grundy value, sums up what it's worth under the treaty. It's the smallest number, counting from 0, that isn't the value of anything that one tear could leave of the chain. So a chain that can't be torn is worth 0.
+
+Several chains together are worth the xor of their values, which is their sum in binary with no carrying. If the xor is 0, whoever tears next will lose to perfect play. Otherwise they can win, by always making a tear that leaves an xor of 0.
+
+## Commands
 
 | Command | What it does |
 |-|-|
@@ -24,30 +108,9 @@ Connect with any line-by-line client, such as `nc 127.0.0.1 9000`, and type a na
 | `first`, `second` | Chooses when you tear. `tear first` and `tear second` mean the same |
 | `tear 4`, `tear 4-6` | Tears out these dolls |
 | `tears`, `look` | Lists the legal tears, or shows the duel again |
-| `moves` | Lists the draft, the choice and the tears so far (see below) |
+| `moves` | Lists the draft, the choice and the tears so far. Only a spectator's list says what would have won |
 | `leave`, `quit` | Goes back to the lobby, or disconnects. Either forfeits your game |
 | `help` | Lists the commands |
-
-Here's a short game for three clients, named ann, bob and cat:
-
-| Who | Types | cat's verdict |
-|-|-|-|
-| ann | `host 5 4` | |
-| bob | `join ann` | |
-| cat | `watch ann` | |
-| ann | `draft end 2 middle 1` | bob should win, by going first. |
-| bob | `first` | bob should win, by tearing 3. |
-| bob | `tear 1-2` | ann should win, by tearing 3-4 or 4 or 4-5 or 6-7 or 7 or 8 or 8-9. |
-
-If ann then tears 7, cat's `moves` gets this, however late she came:
-
-    Moves so far:
-      The draft: ann permitted 2 from an end; 1 from the middle.
-      The choice: bob went first.
-      Move 1: bob tore 1-2, but 3 would have won.
-      Move 2: ann tore 7.
-
-A player's list has the same moves, but never says what would have won, since that's as good as a verdict. Players find out in the review.
 
 ## Playing the computer
 
@@ -67,9 +130,9 @@ The draft, the choice and each tear are a turn each. A turn has 180 seconds. Onl
 
 Someone who isn't playing or watching a duel with both seats taken is disconnected after 30 minutes of silence, which frees their name and place. That counts from their last line, or from the end of the duel that they were at if that's later. A waiting host is dropped too, which calls off their duel.
 
-Part of a line is just silence. It's kept until the line is ended, and notices still arrive meanwhile. A newcomer has a minute to give their name.
+Part of a line is just silence. It's kept until the line is ended, and messages still arrive meanwhile. A newcomer has a minute to give their name.
 
-`--turn SECONDS` and `--idle SECONDS` set other lengths, from 1 to 86400.
+Even in a game, someone who goes a minute without reading what they're sent is disconnected. A lost connection forfeits, and there's no resuming a game.
 
 ## Places
 
@@ -95,70 +158,28 @@ There are never more places than three quarters of the limit on open files. A fu
 
 ## What's proved
 
-The server first decides what to tell someone, as a *notice*, and then puts that into words. The proofs stop at the notice, and start from a command that has already been read. They trust the library that holds the shared state.
+The proofs cover what the server decides to do, and to tell you, once it has read a command. They trust its libraries and the times that it's given.
 
-They don't cover when the server closes a connection, which is only tested. A closed connection counts as leaving, and so forfeits a game. Even in a game, the server closes one that goes a minute without reading what it's sent.
-
-**Who should win**
-- A position is called winning exactly when some legal tear leaves the opponent a losing one. That holds for every treaty and position.
-- `end`, `middle` and `whole` permit just the tears that the drafter is told they do.
-- A spectator's verdict is of the game that they're watching, as it stood when the verdict was given. Its winning tears are exactly those that leave the opponent a losing position, and it has every chain's value, in order.
-- A review faults exactly the choice and the tears that gave away a win, and what it suggests would have kept the win. It judges the moves that were really played.
-
-**The moves so far**
-- `moves` is accepted exactly when its sender is at a duel whose treaty has been drafted. They get one notice, which has that duel's treaty, its choice, and each tear and who made it, once and in the order of play.
-- A spectator's list faults exactly the choice and the tears that gave away a win, and what it suggests would have kept the win. A player's faults nothing. That each suggestion is printed on its own move's line, and is the leftmost, is only tested.
-- The command changes no game or clock, moves nobody, and tells nobody else anything.
-
-**Dolls**
-- A duel starts with the chains that were dealt, and a tear parts only the dolls on its two sides.
-- Dolls never rejoin or come back, whatever command anyone gives and whoever connects or leaves. Nor is a treaty, a choice or a move ever undone.
-
-**Verdicts stay with spectators**
-- No verdict or spectator's list of moves, of any duel, is ever among a seated player's waiting notices, and nobody is given a review of a game that isn't over.
-- Until a game is over, its chain values are used only for its spectators' notices, and for the computer's own moves if it's playing. No command can read those notices, so nothing else that a player is told can depend on the values, except through the computer's moves.
-- The board and treaty that a player is shown are the game's own, and `tears` gives exactly the legal tears, from left to right.
-- A player who has an opponent is told no name but the two players', so nobody can pass them a verdict as a name.
-- There's no verdict until both seats are taken, and a seat never changes hands.
-- This says nothing of how long a reply takes, or of a player who watches from a second connection (see Limits).
-
-**Taking turns**
-- A connection hosts, plays the computer, joins, watches, plays, leaves and collects notices only under the name that it was granted, and nobody else is granted that name while it's held.
-- A connection picks up all the notices that are waiting for its own name, and nobody else's. It does so once more after `quit`. Its command is carried out only if, at the last look, none was left.
-- A draft, a choice or a tear is accepted exactly when its sender has the seat whose turn it is, and the rules allow it. The seat that was chosen tears first, and then they alternate.
-- Only a player's own move or departure, the computer's answer to a move, or the clock, changes or ends their game.
-- Unless someone forfeits, a game goes on for just as long as a tear can be made, and the last tear wins it. The duel closes after that tear, or when a player leaves or runs out of time.
-
-**The computer**
-- The hard computer never gives away a win, by its choice or by a tear, and no review that's sent faults it.
-- At every level, it moves only on its own turn, the rules allow each of its moves, and it never tears for its opponent.
-- No command leaves a duel waiting for it, so it can't run out of time. That it always finds a move, and doesn't fail or hang, is only tested.
-- Its moves are made and told by the same code as a person's, and its turn sends no other notice.
-- `solo` starts a duel for anyone who isn't seated. It's proved that a seated player can't start one, and that the computer gets the seat and the level that were asked for. That everyone else's `solo` does start one is only tested.
-- No person can have its name.
-
-**Time limits**
-
-These trust the times that they're given. A move's time is when the server carries it out, which on a flooded server can be many seconds after it was sent.
-- A duel has a clock exactly when both seats are taken. The join or `solo`, and each accepted move, start a whole turn, and no other accepted command, or anything at another duel, changes it.
-- When a duel's clock is looked at, the game ends exactly if that turn has lasted its whole length. The loser is never a player who was waiting for their opponent. Before each such ending, the server checks that no shutdown has begun.
-- When the server checks whether someone is idle, it decides to drop them exactly if they aren't at a duel that has both players, and their silence has lasted the limit. It never does so while they have notices waiting, and that decision ends no game that has both players.
+- **Who should win.** Under every treaty, a position is called winning exactly when some legal tear leaves the opponent a losing one. A verdict is true of the game as it stood, and its winning tears are exactly those that win.
+- **Dolls.** They never rejoin or come back, and no treaty, choice or tear is ever undone.
+- **Turns.** Your move is accepted exactly when it's your turn and the rules allow it, and no other connection can move under your name. Unless someone forfeits, the game goes on for as long as a tear can be made, and the last tear wins.
+- **Secrecy.** While you're seated, you're never given a verdict or a spectator's list of moves, and nobody is given a review of a game that isn't over. Limits, above, has two ways around this.
+- **Reviews.** A review, or a spectator's `moves`, faults exactly the moves that gave away a win, and what it suggests would have kept the win.
+- **The moves so far.** `moves` lists each move once and in order, and changes no game or clock.
+- **The computer.** It makes only legal moves, and only on its own turn. The hard one never gives away a win.
+- **Time.** You run out of time only when your duel has waited a whole turn for you. You're never judged idle at a duel that has both players.
 
 ## What's only tested
 
-- Reading commands, the wording and the pictures, and so that the words say what the notice does.
-- That each notice is sent when it's due, that an announcement such as "bob tears 3" names the move that was made, and that no extra notice or choice of refusal carries a hint that was worked out some other way than by chain values.
-- Who may join or watch, the list of duels, who wins a forfeit, that `look`, `tears`, `duels` and `help` answer the one who asked, and that a refused command changes nothing.
-- How the easy and normal computers play, the terms of the computer's treaties, and that its random picks vary and its choice is a real one.
-- When a silence begins, that part of a line counts as silence, and who is warned of the time and when.
-- That clocks and silences are looked at promptly and by the real time, whatever anyone sends or leaves unread, and that the options set their lengths.
-- That every place has room for what's done in it, and that a crowd makes no command much slower.
-- Races, slow readers, shutdown, and that a lost connection gives up its own name and seat.
+- Tests cover the reading of commands, the wording and the pictures, and that each message is sent when it's due and hints at nothing more.
+- They cover who may join or watch, the list of duels, who wins a forfeit, and that a refused command changes nothing.
+- They cover the computer's treaties, how the easy and normal ones play, and that it always finds a move.
+- They cover when connections are closed, warnings, unfinished lines, that the time limits act promptly, races, slow readers and shutdown.
+- They cover that every place has room for what's done in it, and that a crowd makes no command much slower.
 
-For the first four of these points, a random crowd types into both the server and a plain version of it that searches every game, and every word that they read has to match, during a shutdown too, and as time passes. Those games have at most 11 dolls. Some are against the computer, and the plain version checks that each of its moves is one that its level allows. A script plays the largest game through the built server, before 200 spectators, and checks its chain values and how many slips its review has. Just before the end, 200 more come and all ask for its moves at once. It also lets both time limits run out on the real clock, plays the computer on the largest chains, and beats the hard one 1,000 times with perfect play. Chain values are also compared with the published ones for Kayles, Dawson's Kayles and Nim.
+In some of these tests, a random crowd types into both the server and a plain version of it that searches every game, and every word that they read has to match. Others run the built server with the largest games, with little memory, and under a flood. To run all the proofs and tests:
 
-Another script fills the built server at `64M` and `256M` with spectators who stall at the heaviest games that we know of, and with games against the computer. A third times each command among 60 duels and among as many as fit, up to 14,000, and then has a player tear during a flood of `duels`.
+    stet prove --thorough
+    stet test --thorough --scripts
 
-## What's checked at run time
-
-Overflow, lookups and each `require` are checked at run time, where the compiler can't rule a failure out. If such a check failed, it would undo that command and end that one connection. One that failed as a duel's clock was looked at would be logged, and leave that duel as it was.
+Overflows and lookups that the compiler can't prove safe are checked as the server runs. If such a check failed, it would undo that command and end that one connection. One that failed as a duel's clock was looked at would be logged, and leave that duel as it was.
